@@ -1,0 +1,105 @@
+// Offers of insurance, and how they divide a loss between the client and the insurers.
+import ./money { Amount, Money }
+
+// A layer covers the slice of each loss that starts at its deductible and is as thick as its limit.
+// A limit or a cap of none is unlimited.
+pub data Layer {
+  name: Text,
+  premium: Amount,
+  deductible: Amount,
+  limit: Amount?,
+  yearly_cap: Amount?,
+}
+
+// What a layer would pay of a loss if it had no yearly cap, in cents.
+spec fn slice_of(layer: Layer, loss: Money) -> Int {
+  excess = max(loss.units - layer.deductible.units, 0)
+  if layer.limit is some(limit) { min(excess, limit.units) } else { excess }
+}
+
+// Whether this layer's slice ends at or before the start of the other's.
+pub fn Layer.is_below(self, other: Layer) -> Bool {
+  @limit is some(limit) and @deductible + limit <= other.deductible
+}
+
+// The layers run from the lowest up, and no two cover the same part of a loss.
+pub type Offer { pub readonly name: Text, pub readonly layers: List<Layer> }
+  claim every at in 1..@layers.size { @layers[at - 1].is_below(@layers[at]) }
+
+pub data Overlap { lower: Text, upper: Text }
+
+pub fn Offer.new(name: Str, layers: [Layer]) -> Offer {
+  claim if succeeds { is_permutation(result.layers, layers) }
+
+  stacked = layers.sorted_by(layer => layer.deductible)
+  for at in 1..stacked.size {
+    if not stacked[at - 1].is_below(stacked[at]) {
+      fail Overlap { lower: stacked[at - 1].name, upper: stacked[at].name }
+    }
+  }
+
+  Offer { name, layers: stacked }
+}
+
+// What the client keeps, by the reason that no layer pays it.
+pub data Kept {
+  deductibles: Money = 0,  // below the lowest layer, or in a gap between two
+  cap_spent: Money = 0,    // in a layer whose yearly cap had run out
+  uninsured: Money = 0,    // above the highest layer
+}
+
+pub fn Kept.total(self) -> Money { @deductibles + @cap_spent + @uninsured }
+
+// Who pays what. `paid` has an amount for each of an offer's layers.
+pub data Shares { kept: Kept, paid: List<Money> }
+
+// Whether the shares come to exactly this many cents, with none of them negative.
+pub spec fn adds_up(shares: Shares, cents: Int) -> Bool {
+  kept = shares.kept
+  kept.deductibles >= 0
+    and kept.cap_spent >= 0
+    and kept.uninsured >= 0
+    and (every paid in shares.paid { paid >= 0 })
+    and kept.deductibles.units
+        + kept.cap_spent.units
+        + kept.uninsured.units
+        + shares.paid.sum(paid => paid.units)
+      == cents
+}
+
+// What a layer pays of a loss when it has already paid `earlier` this year, in cents.
+spec fn payment_due(layer: Layer, loss: Money, earlier: Money) -> Int {
+  slice = slice_of(layer, loss)
+  if layer.yearly_cap is some(cap) { min(slice, max(cap.units - earlier.units, 0)) } else { slice }
+}
+
+// Divides one loss, given what each layer has already paid this year.
+fn Offer.split_loss(self, loss: Amount, paid_earlier: [Money]) -> Shares {
+  require paid_earlier.size == @layers.size
+  claim adds_up(result, loss.units)
+  claim result.paid.size == @layers.size
+  claim every at, layer in @layers {
+    result.paid[at].units == payment_due(layer, loss, paid_earlier[at])
+  }
+
+  var kept = Kept {}, paid = List<Money>()
+  var divided: Money = 0  // The loss is divided from the bottom up, and this is how far.
+  for at, layer in @layers {
+    bottom = min(loss, layer.deductible)
+    top = if layer.limit is some(limit) { min(loss, layer.deductible + limit) } else { loss }
+    payment = layer.within_cap(top - bottom, paid_earlier[at])
+
+    kept.deductibles += bottom - divided
+    kept.cap_spent += top - bottom - payment
+    paid.push(payment)
+    divided = top
+  }
+
+  kept.uninsured = loss - divided
+  Shares { kept, paid }
+}
+
+fn Layer.within_cap(self, slice: Money, paid_earlier: Money) -> Money {
+  cap = @yearly_cap else return slice
+  if paid_earlier >= cap { 0 } else { min(slice, cap - paid_earlier) }
+}
