@@ -1,5 +1,6 @@
 // Offers of insurance, and how they divide a loss between the client and the insurers.
 import ./money { Amount, Money }
+import ./years { Year }
 
 // A layer covers the slice of each loss that starts at its deductible and is as thick as its limit.
 // A limit or a cap of none is unlimited.
@@ -102,4 +103,44 @@ fn Offer.split_loss(self, loss: Amount, paid_earlier: [Money]) -> Shares {
 fn Layer.within_cap(self, slice: Money, paid_earlier: Money) -> Money {
   cap = @yearly_cap else return slice
   if paid_earlier >= cap { 0 } else { min(slice, cap - paid_earlier) }
+}
+
+// Passes a year's losses through the layers in order. Every cap starts the year whole.
+pub fn Offer.split_year(self, year: Year) -> Shares {
+  claim adds_up(result, year.total.units)
+  claim result.paid.size == @layers.size
+  claim every at, layer in @layers { result.paid[at].units == yearly_due(layer, year.losses) }
+
+  // No insurer is shown paying more than it has agreed to.
+  claim every at, layer in @layers {
+    if layer.yearly_cap is some(cap) { result.paid[at] <= cap }
+  }
+
+  var shares = Shares { kept: Kept {}, paid: List.filled(@layers.size, Money.units(0)) }
+  for done, loss in year.losses {
+    invariant shares.paid.size == @layers.size
+    invariant adds_up(shares, year.losses[..done].sum(earlier => earlier.units))
+    invariant every at, layer in @layers {
+      shares.paid[at].units == yearly_due(layer, year.losses[..done])
+    }
+
+    shares.add(@split_loss(loss, shares.paid))
+  }
+
+  shares
+}
+
+// What a layer owes for a whole year, in cents: its slices of the losses, up to its cap.
+spec fn yearly_due(layer: Layer, losses: [Amount]) -> Int {
+  slices = losses.sum(loss => slice_of(layer, loss))
+  if layer.yearly_cap is some(cap) { min(slices, cap.units) } else { slices }
+}
+
+fn Shares.add(edit self, more: Shares) {
+  require more.paid.size == @paid.size
+
+  @kept.deductibles += more.kept.deductibles
+  @kept.cap_spent += more.kept.cap_spent
+  @kept.uninsured += more.kept.uninsured
+  for at, payment in more.paid { @paid[at] += payment }
 }

@@ -1,6 +1,4 @@
-fn layer(name: Str, deductible: Amount, limit: Amount?, yearly_cap: Amount? = none) -> Layer {
-  Layer { name, premium: 0, deductible, limit, yearly_cap }
-}
+import ./samples { layer, year }
 
 // Covers 10 to 100, and after a gap, 150 to 650.
 fn tower() -> Offer {
@@ -32,4 +30,47 @@ test "layers may touch, but not overlap" {
     layer("Low", 0, each(100.01, none)),
     layer("High", 100, 5),
   ]) fails Overlap { lower: "Low", upper: "High" }
+}
+
+test "a cap runs out partway through a year, and is whole again the next" {
+  offer = tower()
+  expect offer.split_year(year("bad", [100, 100, 100, 100]))
+    == Shares { kept: Kept { deductibles: 40, cap_spent: 160 }, paid: [200, 0] }
+  expect offer.split_year(year("next", [100])).paid == [90, 0]
+  expect offer.split_year(year("quiet", [])) == Shares { kept: Kept {}, paid: [0, 0] }
+}
+
+type Small = Int where 0 <= it <= 30
+data Terms { gap: Small, limit: Small, cap: Small? }
+
+fn cents(count: Int) -> Amount { Money.units(count) }
+
+// Hands out each loss one cent at a time, to the layer that covers that cent if it has any cap
+// left.
+test "a year matches a model that goes cent by cent" (stack: [Terms], losses: [u8]) {
+  var layers = List<Layer>(), owners = List<Int?>()
+  for at, terms in stack {
+    owners.grow_by(terms.gap, none)
+    layers.push(layer("", cents(owners.size), cents(terms.limit), terms.cap.map(cap => cents(cap))))
+    owners.grow_by(terms.limit, at)
+  }
+
+  var expected = Shares { kept: Kept {}, paid: List.filled(stack.size, Money.units(0)) }
+  for loss in losses {
+    for cent in 0..Int(loss) {
+      if cent >= owners.size {
+        expected.kept.uninsured += 0.01
+      } else if owners[cent] is some(at) {
+        if stack[at].cap == expected.paid[at].units {
+          expected.kept.cap_spent += 0.01
+        } else {
+          expected.paid[at] += 0.01
+        }
+      } else {
+        expected.kept.deductibles += 0.01
+      }
+    }
+  }
+
+  expect Offer.new("", layers).split_year(year("", losses.map(loss => cents(loss)))) == expected
 }

@@ -1,0 +1,30 @@
+// The possible years, each with its losses.
+import ./money { Amount }
+
+// The losses are in the order in which they happen.
+pub type Year {
+  pub readonly name: Text,
+  pub readonly losses: List<Amount>,
+  pub readonly total: Amount,
+}
+  claim @total.units == @losses.sum(loss => loss.units)
+
+pub data TotalTooLarge {}
+
+pub fn Year.new(name: Str) -> Year { Year { name, losses: [], total: 0 } }
+
+pub fn Year.add_loss(edit self, loss: Amount) {
+  claim if succeeds { @losses == old @losses + [loss] }
+
+  @total = Amount.of(@total + loss) else fail TotalTooLarge {}
+  @losses.push(loss)
+}
+
+// Orders the years by their total losses. Years that tie stay in the order given.
+pub fn mildest_first(take years: List<Year>) -> List<Year> {
+  claim is_permutation(result, old years)
+  claim every at in 1..result.size { result[at - 1].total <= result[at].total }
+
+  years.sort_by(year => year.total)
+  years
+}
