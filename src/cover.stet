@@ -24,10 +24,16 @@ pub fn Layer.is_below(self, other: Layer) -> Bool {
 }
 
 // The layers run from the lowest up, and no two cover the same part of a loss.
-pub type Offer { pub readonly name: Text, pub readonly layers: List<Layer> }
+pub type Offer {
+  pub readonly name: Text,
+  pub readonly layers: List<Layer>,
+  pub readonly premium: Amount,
+}
+  claim @premium.units == @layers.sum(layer => layer.premium.units)
   claim every at in 1..@layers.size { @layers[at - 1].is_below(@layers[at]) }
 
 pub data Overlap { lower: Text, upper: Text }
+pub data PremiumsTooLarge {}
 
 pub fn Offer.new(name: Str, layers: [Layer]) -> Offer {
   claim if succeeds { is_permutation(result.layers, layers) }
@@ -39,7 +45,12 @@ pub fn Offer.new(name: Str, layers: [Layer]) -> Offer {
     }
   }
 
-  Offer { name, layers: stacked }
+  var premium: Amount = 0
+  for layer in stacked {
+    premium = Amount.of(premium + layer.premium) else fail PremiumsTooLarge {}
+  }
+
+  Offer { name, layers: stacked, premium }
 }
 
 // What the client keeps, by the reason that no layer pays it.

@@ -1,0 +1,134 @@
+// Reads the table of years and the table of offers, which are both CSV.
+import csv
+import unicode
+import ./cover { Layer, Offer }
+import ./money { Amount, Money }
+import ./years { Year }
+
+// Something that the author of a table has to mend.
+pub data Mistake { message: Text }
+
+fn mistake_at(line: Int, message: Str) -> Mistake { Mistake { message: "line {line}: {message}" } }
+
+fn malformed(error: csv.ParseError) -> Mistake { mistake_at(error.line, "{error.kind.message()}") }
+
+// A table that's read a row at a time, with its cells found by their columns' names.
+type Table { reader: csv.Reader }
+
+fn Table.new(text: Str, columns: [Str]) -> Table {
+  var reader = csv.named_reader(text, ',') catch e { fail malformed(e) }
+  reader.rename_columns(name => unicode.name_key(name).replace(" ", "_")) catch e {
+    fail malformed(e)
+  }
+
+  for column in columns {
+    if not reader.names.any(name => name == column) {
+      fail Mistake { message: "the first line has to name the column '{column}'" }
+    }
+  }
+
+  Table { reader }
+}
+
+// Moves to the next row, passing over the rows of empty cells that spreadsheets leave.
+fn Table.next(edit self) -> Bool {
+  loop {
+    has_row = @reader.next() catch e { fail malformed(e) }
+    if not has_row { return false }
+    if not @reader.row.all(cell => cell.is_blank()) { return true }
+  }
+}
+
+fn Table.mistake(self, message: Str) -> Mistake { mistake_at(@reader.line, message) }
+
+fn Table.cell(self, column: Str) -> Str {
+  unicode.trim(@reader.get(column) else panic("the columns were checked when the table was opened"))
+}
+
+fn Table.name(self, column: Str) -> Str {
+  name = @cell(column)
+  if name.is_empty() { fail @mistake("the {column} has no name") }
+  name
+}
+
+fn Table.optional_amount(self, column: Str) -> Amount? {
+  cell = @cell(column)
+  if cell.is_empty() { return none }
+  if Money.read(cell) is some(number) and Amount.of(number) is some(amount) { return amount }
+  fail @mistake("the {column} '{cell}' isn't an amount such as 1250.50, from 0 to 10^15")
+}
+
+fn Table.amount(self, column: Str) -> Amount {
+  @optional_amount(column) else fail @mistake("the {column} is empty, so write 0 if there's none")
+}
+
+// Reads a row for each loss. A row with an empty loss only says that its year exists.
+pub fn read_years(text: Str) -> List<Year> {
+  var table = Table(text, ["year", "loss"]), years = Map<Text, Year>()
+  while table.next() {
+    name = table.name("year")
+    edit year = years.get_or_insert_by(unicode.name_key(name), () => Year(name))
+    loss = table.optional_amount("loss") else continue
+    year.add_loss(loss) catch _ {
+      fail table.mistake("the losses of year '{name}' come to more than 10^15")
+    }
+  }
+
+  if years.is_empty() { fail Mistake { message: "there are no years" } }
+  years.values()
+}
+
+const layer_columns: [Str] = ["layer", "premium", "deductible", "limit", "yearly_cap"]
+
+// An offer whose rows are still being read.
+data Draft { name: Text, layers: List<Layer> = [] }
+
+// Reads a row for each layer. A row with only a name says that its offer exists, which is how to
+// compare with having no insurance.
+pub fn read_offers(text: Str) -> List<Offer> {
+  var table = Table(text, ["offer"] + layer_columns), drafts = Map<Text, Draft>()
+
+  // A column of its own could be a term of the offer, and ignoring that would give a wrong chart.
+  for column in table.reader.names {
+    if column != "" and column != "offer" and not layer_columns.has(column) {
+      fail Mistake { message: "the column '{column}' isn't a term that can be applied" }
+    }
+  }
+
+  while table.next() {
+    name = table.name("offer")
+    edit draft = drafts.get_or_insert_by(unicode.name_key(name), () => Draft { name })
+    if layer_columns.all(column => table.cell(column).is_empty()) { continue }
+
+    layer = table.layer()
+    if draft.layers.any(other => unicode.name_key(other.name) == unicode.name_key(layer.name)) {
+      fail table.mistake("'{name}' already has a layer called '{layer.name}'")
+    }
+
+    draft.layers.push(layer)
+  }
+
+  if drafts.is_empty() { fail Mistake { message: "there are no offers" } }
+  drafts.values().map(draft => draft.finish())
+}
+
+fn Table.layer(self) -> Layer {
+  Layer {
+    name: @name("layer"),
+    premium: @amount("premium"),
+    deductible: @amount("deductible"),
+    limit: @optional_amount("limit"),
+    yearly_cap: @optional_amount("yearly_cap"),
+  }
+}
+
+fn Draft.finish(self) -> Offer {
+  Offer.new(@name, @layers) catch e {
+    problem = match e {
+      cover.Overlap(overlap) => "'{overlap.upper}' overlaps '{overlap.lower}'. A layer's deductible has to be at least the deductible plus the limit of the one below"
+      cover.PremiumsTooLarge(_) => "the premiums come to more than 10^15"
+    }
+
+    fail Mistake { message: "in the offer '{@name}', {problem}" }
+  }
+}

@@ -1,0 +1,74 @@
+import ./samples { layer, year }
+
+const offers_header = "offer,layer,premium,deductible,limit,yearly_cap\n"
+
+fn years_mistake(text: Str) -> Text {
+  _ = read_years(text) catch e { return e.message }
+  "none"
+}
+
+fn offers_mistake(rows: Str, header: Str = offers_header) -> Text {
+  _ = read_offers(header + rows) catch e { return e.message }
+  "none"
+}
+
+test "a year's rows needn't be together, and a year may have no losses" {
+  expect read_years("year,loss\nA,10.5\nB,\na,3\n") == [year("A", [10.50, 3]), year("B", [])]
+}
+
+test "a spreadsheet's export is read" {
+  expect read_years("\u{feff}Cause, Loss ,Year\r\n\"fire, small\", 7 , 1\r\n,,\r\n")
+    == [year("1", [7])]
+}
+
+test "a loss has to be a whole number of cents, and not negative" {
+  cell = each("-1", "1.005", "$5", "1 000", "NaN", "1000000000000000.01", "99999999999999999999")
+  expect years_mistake("year,loss\n1,5\n2,{cell}\n")
+    == "line 3: the loss '{cell}' isn't an amount such as 1250.50, from 0 to 10^15"
+}
+
+test "mistakes in the years" {
+  expect years_mistake(each("", "1,5\n")) == "the first line has to name the column 'year'"
+  expect years_mistake("year,loss\n") == "there are no years"
+  expect years_mistake("year,loss\n,5\n") == "line 2: the year has no name"
+  expect years_mistake("year,loss\n1,1,000\n").starts_with("line 2: ")
+  expect years_mistake("year,loss,LOSS\n1,2,3\n").starts_with("line 1: ")
+  expect years_mistake("year,loss\n1,1000000000000000\n1,0.01\n")
+    == "line 3: the losses of year '1' come to more than 10^15"
+}
+
+test "an offer's layers are stacked, and empty terms are unlimited" {
+  offers = read_offers(offers_header + "A,Top,2,100,,\nNone,,,,,\na,Base,5.25,10,90,180\n")
+  expect offers.map(offer => (offer.name, offer.premium)) == [("A", 7.25), ("None", 0)]
+  expect offers[0].layers
+    == [layer("Base", 10, 90, yearly_cap: 180, premium: 5.25), layer("Top", 100, none, premium: 2)]
+  expect offers[1].layers.is_empty()
+}
+
+test "mistakes in the offers" {
+  expect offers_mistake("") == "there are no offers"
+  expect offers_mistake(",L,1,0,,\n") == "line 2: the offer has no name"
+  expect offers_mistake("A,,1,0,,\n") == "line 2: the layer has no name"
+  expect offers_mistake("A,L,,0,,\n") == "line 2: the premium is empty, so write 0 if there's none"
+  expect offers_mistake("A,L,1,0,5,\nA,l,1,5,5,\n") == "line 3: 'A' already has a layer called 'l'"
+  expect offers_mistake("A,L,1,0,5,\nA,M,1,4,5,\n")
+    .starts_with("in the offer 'A', 'M' overlaps 'L'.")
+  expect offers_mistake("A,L,1000000000000000,0,5,\nA,M,1,5,5,\n")
+    == "in the offer 'A', the premiums come to more than 10^15"
+}
+
+test "a misspelled or unknown term isn't ignored" {
+  expect offers_mistake("A,L,1,0,5,9\n", "offer,layer,premium,deductible,limit,yearly_cp\n")
+    == "the first line has to name the column 'yearly_cap'"
+  expect offers_mistake(
+    "A,L,1,0,5,9,50\n",
+    "offer,layer,premium,deductible,limit,Yearly cap,share\n",
+  ) == "the column 'share' isn't a term that can be applied"
+}
+
+test "a damaged table is read or refused, without a panic" (position: u16, new_byte: u8?) {
+  var damaged = concat([offers_header, "\"A, Ltd\",Base,5.25,10,90,180\nB,,,,,\n"])
+  at = Int(position) % damaged.size
+  if new_byte is some(byte) { damaged[at] = byte } else { damaged.truncate(at) }
+  _ = offers_mistake(damaged.utf8_lossy(), header: "")
+}
