@@ -1,0 +1,27 @@
+// How rare a year is, judged only by its place among the years that were supplied.
+
+// The year is one of the worst `rank` among `year_count`, so it's a 1 in year_count / rank.
+pub data Rarity { year_count: Int, rank: Int } where 1 <= rank <= year_count
+
+// The rarity of the year at this position, in a list that starts with the mildest.
+pub fn Rarity.at(position: Int, year_count: Int) -> Rarity {
+  require 0 <= position < year_count
+  claim result.year_count == year_count and result.rank == year_count - position
+
+  Rarity { year_count, rank: year_count - position }
+}
+
+pub type Hundredths = Decimal(2)
+
+// The T of "1 in T". It's rounded down, so that no year is called rarer than it is.
+pub fn Rarity.one_in(self) -> Hundredths {
+  claim 100 <= result.units <= 100 * @year_count
+  claim result.units * @rank <= 100 * @year_count < (result.units + 1) * @rank
+
+  Hundredths.units(100 * @year_count / @rank)
+}
+
+test "the mildest year is 1 in 1, and the worst of N is 1 in N" {
+  expect [0, 100, 197, 199].map(at => Rarity.at(at, 200).one_in()) == [1, 2, 66.66, 200]
+  expect Rarity.at(0, 1).one_in() == 1
+}
