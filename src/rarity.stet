@@ -21,6 +21,22 @@ pub fn Rarity.one_in(self) -> Hundredths {
   Hundredths.units(100 * @year_count / @rank)
 }
 
+// As in "1 in 2.85", "1 in 66.6" or "1 in 1,428". The places that are cut round it down too.
+pub fn Rarity.label(self) -> Text {
+  hundredths = @one_in().units
+  precision = if hundredths < 1000 { 1 } else if hundredths < 10_000 { 10 } else { 100 }
+  shown = Hundredths.units(hundredths / precision * precision)
+  "1 in {shown.text().without_trailing_zeros().with_commas()}"
+}
+
+// A figure that rests on fewer years than this could be quite different in another sample.
+pub const few_years = 10
+
+test "labels are rounded down" {
+  expect [10_000, 3501, 150, 7, 1].map(rank => Rarity { year_count: 10_000, rank }.label())
+    == ["1 in 1", "1 in 2.85", "1 in 66.6", "1 in 1,428", "1 in 10,000"]
+}
+
 test "the mildest year is 1 in 1, and the worst of N is 1 in N" {
   expect [0, 100, 197, 199].map(at => Rarity.at(at, 200).one_in()) == [1, 2, 66.66, 200]
   expect Rarity.at(0, 1).one_in() == 1
