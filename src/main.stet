@@ -2,18 +2,28 @@
 import cli
 import io
 import system
+import ./chart/page
 import ./comparison { Comparison }
 import ./input
 import ./ledger
 
 // Shows who pays in ordinary and in rare years, under competing offers of insurance.
 data Options {
-  years: cli.File,   // CSV with the columns year and loss
+  years: cli.File,  // CSV with the columns year and loss
   offers: cli.File,  // CSV with the columns offer, layer, premium, deductible, limit and yearly_cap
-  out: cli.File?,    // save to this file instead of printing
+  out: cli.File?,  // save to this file instead of printing
+  title: Text = "Who pays in bad years",  // the chart's title
+  currency: Text = "$",  // what the chart puts before each amount
+  csv: Bool,  // write every year's figures as CSV, in place of the SVG chart
 }
 
-Options is cli.Cli { years as "YEARS", offers as "OFFERS", out as "-o --out FILE" }
+Options is cli.Cli {
+  years as "YEARS",
+  offers as "OFFERS",
+  out as "-o --out FILE",
+  title as "--title TEXT",
+  currency as "--currency SIGN"
+}
 
 data Failure { exit_code: u8, message: Text }
 
@@ -49,7 +59,13 @@ fn run(options: Options) {
   offers = read_table(options.offers, text => input.read_offers(text))
   comparison = Comparison(years, offers)
 
-  io.save_or_print(options.out?.path(), add => ledger.write(comparison, add)) catch e {
+  io.save_or_print(options.out?.path(), add => {
+    if options.csv {
+      ledger.write(comparison, add)
+    } else {
+      add(page.svg(comparison, options.title, options.currency))
+    }
+  }) catch e {
     fail Failure { exit_code: output_lost, message: "the output wasn't written: {e.unquoted()}" }
   }
 }

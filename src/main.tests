@@ -42,9 +42,26 @@ fn refusal(exit_code: Int, message: Str) -> CommandResult {
 
 test "the ledger is printed or saved" with scenarios {
   with_tool(() => {
-    expect run_command("years offers") == CommandResult { stdout: ledger_csv }
-    expect run_command("years offers -o out") == CommandResult {}
+    expect run_command("years offers --csv") == CommandResult { stdout: ledger_csv }
+    expect run_command("years offers --csv -o out") == CommandResult {}
     expect read_file("out") == ledger_csv
+  })
+}
+
+test "the chart has its title, its currency and the worst year's figures" with scenarios {
+  with_tool(() => {
+    chart = run_command("years offers --title Bakery --currency €").stdout
+    expect chart.starts_with("<svg ")
+    for text in [
+      "Bakery",
+      "Who pays with Tower",
+      "Worst year (storm)",
+      "€800.01",
+      "€100.01",
+      "1 in 2",
+    ] {
+      expect chart.contains(">{text}</text>")
+    }
   })
 }
 

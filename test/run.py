@@ -57,7 +57,7 @@ def cost(layers, losses):
 
 
 def check_ledger(years):
-    rows = list(csv.DictReader(io.StringIO(run())))
+    rows = list(csv.DictReader(io.StringIO(run("--csv"))))
     assert list(dict.fromkeys(row["year"] for row in rows)) == sorted(years, key=lambda y: sum(years[y]))
     assert rows[-1]["one_in"] == f"{len(years)}.00"
 

@@ -90,6 +90,20 @@ pub fn Canvas.paragraph(edit self, left: F64, right: F64, top: F64, text: Str, f
   y
 }
 
+// Draws a paragraph with a number at the right of its first line, and returns where it ends.
+pub fn Canvas.figure(
+  edit self,
+  left: F64,
+  right: F64,
+  top: F64,
+  label: Str,
+  number: Str,
+  font: Font,
+) -> F64 {
+  @text(right, top + font.size, number, font, :end)
+  @paragraph(left, right - font.width_of(number) - 8.0, top, label, font)
+}
+
 pub fn Canvas.fill(edit self, area: Area, color: Str) {
   @shapes.push("""
     <rect x="{px(area.left)}" y="{px(area.top)}" width="{px(area.right - area.left)}" height="{px(area.height())}" fill="{color}"/>

@@ -1,0 +1,27 @@
+// Lays out the whole chart, one panel below another.
+import /src/comparison { Comparison }
+import /src/rarity { few_years }
+import ./axes { page_left, page_right, page_width }
+import ./canvas { Canvas }
+import ./payers
+
+const panel_gap = 28.0
+
+pub fn svg(comparison: Comparison, title: Str, currency: Str) -> Text {
+  var canvas = Canvas()
+  var y = canvas.paragraph(page_left, page_right, 24.0, title, :title)
+  y = canvas.paragraph(page_left, page_right, y, introduction(comparison.years.size), :body)
+  for outcome in comparison.outcomes {
+    y = payers.draw(edit canvas, y + panel_gap, outcome, comparison.years, currency)
+  }
+
+  y = canvas.paragraph(page_left, page_right, y + panel_gap, footnote, :note)
+  canvas.svg(title, page_width, (y + 24.0).ceil())
+}
+
+fn introduction(year_count: Int) -> Text {
+  "From {year_count.with_noun("possible year", "possible years")}, with ordinary years on the left and rare ones on the right. "
+    + "Nothing rarer than 1 in {year_count.with_commas()} can be told from them, and figures on gray rest on fewer than {few_years} years."
+}
+
+const footnote = "Where years crowd together, a bar is their average. When a layer's yearly cap is spent, the client keeps its slice of later losses, and no higher layer drops down."

@@ -1,0 +1,16 @@
+import /src/cover { Kept }
+import /src/samples { layer }
+
+test "a bar of several years shows their average" {
+  years = [
+    Shares { kept: Kept { deductibles: 1, uninsured: 4 }, paid: [10] },
+    Shares { kept: Kept { deductibles: 2, cap_spent: 0.01 }, paid: [0] },
+  ]
+  expect mean_amounts(years) == [150.0, 0.5, 200.0, 500.0]
+}
+
+test "the legend gives each layer's terms" {
+  expect terms(layer("", 10, 90, yearly_cap: 1_000), "$")
+    == "Up to $90 of each loss above $10, at most $1,000 a year"
+  expect terms(layer("", 10, none), "£") == "All of each loss above £10, with no yearly cap"
+}
