@@ -4,10 +4,26 @@ import ./money { Money }
 import ./years { Year, mildest_first }
 
 // How one offer does. `shares` has an entry for each of the comparison's years, in their order.
-pub type Outcome { pub readonly offer: Offer, pub readonly shares: List<Shares> }
+// `costs` is ranked separately, since the year that costs the client most may not be the one with
+// the largest losses.
+pub type Outcome {
+  pub readonly offer: Offer,
+  pub readonly shares: List<Shares>,
+  pub readonly costs: List<Money>,
+}
+  claim is_permutation(@costs, @shares.map(shares => cost_of(@offer, shares)))
+  claim every at in 1..@costs.size { @costs[at - 1] <= @costs[at] }
 
 fn Outcome.new(offer: Offer, years: [Year]) -> Outcome {
-  Outcome { offer, shares: years.map(year => offer.split_year(year)) }
+  shares = years.map(year => offer.split_year(year))
+  Outcome { offer, shares, costs: shares.map(year => cost_of(offer, year)).sorted() }
+}
+
+// Rounded to the nearest cent.
+pub fn Outcome.average_cost(self) -> Money {
+  var cents: i128 = 0
+  for cost in @costs { cents += cost.units }
+  Money.units(Int((cents + @costs.size / 2) / @costs.size))
 }
 
 // What a year costs the client: the losses that it keeps, and the premiums.
@@ -27,6 +43,7 @@ pub type Comparison { pub readonly years: List<Year>, pub readonly outcomes: Lis
   claim every at in 1..@years.size { @years[at - 1].total <= @years[at].total }
   claim every outcome in @outcomes {
     outcome.shares.size == @years.size
+      and outcome.costs.size == @years.size
       and every at, year in @years { adds_up(outcome.shares[at], year.total.units) }
   }
 
@@ -38,4 +55,59 @@ pub fn Comparison.new(take years: List<Year>, offers: [Offer]) -> Comparison {
   ranked = mildest_first(years)
   outcomes = offers.map(offer => Outcome(offer, ranked))
   Comparison { years: ranked, outcomes }
+}
+
+// At this position in their ranked costs, one offer costs less than another, and at the position
+// before it didn't. `cheaper` and `dearer` are indexes of the comparison's outcomes.
+pub data Crossover { position: Int, cheaper: Int, dearer: Int }
+
+spec fn is_crossover(outcomes: [Outcome], position: Int, cheaper: Int, dearer: Int) -> Bool {
+  if not (0 <= cheaper < outcomes.size and 0 <= dearer < outcomes.size) { return false }
+  ours = outcomes[cheaper].costs
+  theirs = outcomes[dearer].costs
+  1 <= position < min(ours.size, theirs.size)
+    and ours[position] < theirs[position]
+    and not (ours[position - 1] < theirs[position - 1])
+}
+
+// Whether `found` holds just the crossovers that come before this point of the search.
+spec fn is_complete_before(
+  found: [Crossover],
+  outcomes: [Outcome],
+  position: Int,
+  cheaper: Int,
+  dearer: Int,
+) -> Bool {
+  every one: Crossover {
+    found.has(one)
+      == (is_crossover(outcomes, one.position, one.cheaper, one.dearer)
+        and (one.position, one.cheaper, one.dearer) < (position, cheaper, dearer))
+  }
+}
+
+// Finds each place where any offer becomes cheaper than any other, from ordinary years to rare.
+pub fn Comparison.crossovers(self) -> List<Crossover> {
+  claim every found: Crossover {
+    result.has(found) == is_crossover(@outcomes, found.position, found.cheaper, found.dearer)
+  }
+
+  var crossovers = List<Crossover>()
+  for position in 1..@years.size {
+    invariant is_complete_before(crossovers, @outcomes, position, 0, 0)
+
+    for cheaper, ours in @outcomes {
+      invariant is_complete_before(crossovers, @outcomes, position, cheaper, 0)
+
+      for dearer, theirs in @outcomes {
+        invariant is_complete_before(crossovers, @outcomes, position, cheaper, dearer)
+
+        if ours.costs[position] < theirs.costs[position]
+            and ours.costs[position - 1] >= theirs.costs[position - 1] {
+          crossovers.push(Crossover { position, cheaper, dearer })
+        }
+      }
+    }
+  }
+
+  crossovers
 }
