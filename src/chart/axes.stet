@@ -93,8 +93,9 @@ pub fn draw_rarity_labels(edit canvas: Canvas, top: F64, year_count: Int, meanin
   top + 42.0
 }
 
-// The ticks rise from zero, and the last is the top of the plot.
-pub type MoneyAxis { ticks: List<Money> } where ticks.size >= 2
+// The ticks rise from zero, and the last is the top of the plot. If there's a `knee`, the scale is
+// nearly even below it and logarithmic above, so that it can still show a cost of zero.
+pub type MoneyAxis { ticks: List<Money>, knee: Money? = none } where ticks.size >= 2
 
 // An even scale that reaches `highest` in at most five round steps.
 pub fn MoneyAxis.linear(highest: Money) -> MoneyAxis {
@@ -104,12 +105,37 @@ pub fn MoneyAxis.linear(highest: Money) -> MoneyAxis {
   MoneyAxis { ticks: List.filled_by(cents.ceil_div(step) + 1, at => Money.units(at * step)) }
 }
 
+// A scale that gives room both to amounts near `ordinary` and to a much larger `highest`.
+pub fn MoneyAxis.compressed(highest: Money, ordinary: Money) -> MoneyAxis {
+  require 0 < ordinary < highest
+
+  has_room_for_all = highest.units / ordinary.units < 1000
+  var ticks: List<Money> = [0]
+  for at, cents in round_numbers {
+    if cents < ordinary.units / 2 or not (has_room_for_all or at % 3 == 0) { continue }
+    ticks.push(Money.units(cents))
+    if cents >= highest.units { break }
+  }
+
+  MoneyAxis { ticks, knee: ordinary }
+}
+
+pub fn MoneyAxis.is_compressed(self) -> Bool { @knee is not none }
+
 // How far up the plot an amount is. Cents are a float here, since a bar may be an average.
-pub fn MoneyAxis.fraction(self, cents: F64) -> F64 { cents / F64(@ticks[@ticks.size - 1].units) }
+pub fn MoneyAxis.fraction(self, cents: F64) -> F64 {
+  top = F64(@ticks[@ticks.size - 1].units)
+  knee = @knee else return cents / top
+  (1.0 + cents / F64(knee.units)).ln() / (1.0 + top / F64(knee.units)).ln()
+}
+
+pub fn MoneyAxis.y_of(self, amount: Money, area: Area) -> F64 {
+  area.y_at(@fraction(F64(amount.units)))
+}
 
 pub fn MoneyAxis.draw(self, edit canvas: Canvas, area: Area, currency: Str) {
   for tick in @ticks {
-    y = area.y_at(@fraction(F64(tick.units)))
+    y = @y_of(tick, area)
     canvas.across(area.left, area.right, y, Pen { color: grid_ink })
     canvas.text(area.left - 8.0, y + 4.0, money.short(tick, currency), :note, :end)
   }

@@ -32,3 +32,10 @@ test "a money axis has round ticks" {
 test "a money axis reaches its highest amount" (highest: money.Amount) {
   expect MoneyAxis.linear(highest).fraction(F64(highest.units)) <= 1.0
 }
+
+test "a compressed axis starts at zero, and has fewer ticks if it spans a lot" {
+  expect MoneyAxis.compressed(900, 70).ticks == [0, 50, 100, 200, 500, 1_000]
+  expect MoneyAxis.compressed(90_000, 70).ticks == [0, 100, 1_000, 10_000, 100_000]
+  expect MoneyAxis.compressed(900, 70).fraction(0.0) == 0.0
+  expect MoneyAxis.compressed(2_000_000_000_000_000, 0.01).fraction(2e17) <= 1.0
+}

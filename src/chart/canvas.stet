@@ -90,6 +90,12 @@ pub fn Canvas.paragraph(edit self, left: F64, right: F64, top: F64, text: Str, f
   y
 }
 
+// Draws a panel's heading with a note below it, and returns where they end.
+pub fn Canvas.heading(edit self, left: F64, right: F64, top: F64, text: Str, note: Str) -> F64 {
+  heading_end = @paragraph(left, right, top, text, :heading)
+  @paragraph(left, right, heading_end, note, :note)
+}
+
 // Draws a paragraph with a number at the right of its first line, and returns where it ends.
 pub fn Canvas.figure(
   edit self,
@@ -116,6 +122,12 @@ pub fn Canvas.line(edit self, points: [Point], pen: Pen) {
   path = points.map(point => "{px(point.x)},{px(point.y)}").join(" ")
   @shapes.push("""
     <polyline points="{path}" fill="none" stroke="{pen.color}" stroke-width="{px(pen.width)}" stroke-dasharray="{pen.dashes}" stroke-linejoin="round"/>
+    """)
+}
+
+pub fn Canvas.circle(edit self, center: Point, radius: F64, color: Str, pen: Pen) {
+  @shapes.push("""
+    <circle cx="{px(center.x)}" cy="{px(center.y)}" r="{px(radius)}" fill="{color}" stroke="{pen.color}" stroke-width="{px(pen.width)}"/>
     """)
 }
 

@@ -3,6 +3,7 @@ import /src/comparison { Comparison }
 import /src/rarity { few_years }
 import ./axes { page_left, page_right, page_width }
 import ./canvas { Canvas }
+import ./costs
 import ./payers
 
 const panel_gap = 28.0
@@ -11,6 +12,7 @@ pub fn svg(comparison: Comparison, title: Str, currency: Str) -> Text {
   var canvas = Canvas()
   var y = canvas.paragraph(page_left, page_right, 24.0, title, :title)
   y = canvas.paragraph(page_left, page_right, y, introduction(comparison.years.size), :body)
+  y = costs.draw(edit canvas, y + panel_gap, comparison, currency)
   for outcome in comparison.outcomes {
     y = payers.draw(edit canvas, y + panel_gap, outcome, comparison.years, currency)
   }

@@ -75,15 +75,9 @@ fn mean_amounts(years: [Shares]) -> List<F64> {
 // Draws the panel below `top`, and returns where it ends. Every offer's panel has the same scale.
 pub fn draw(edit canvas: Canvas, top: F64, outcome: Outcome, years: [Year], currency: Str) -> F64 {
   worst = years[years.size - 1]
-  heading_end =
-    canvas.paragraph(page_left, page_right, top, "Who pays with {outcome.offer.name}", :heading)
-  note_end = canvas.paragraph(
-    page_left,
-    page_right,
-    heading_end,
-    "A year's total losses, before premiums of {money.exact(outcome.offer.premium, currency)}.",
-    :note,
-  )
+  heading = "Who pays with {outcome.offer.name}"
+  note = "A year's total losses, before premiums of {money.exact(outcome.offer.premium, currency)}."
+  note_end = canvas.heading(page_left, page_right, top, heading, note)
 
   plot = plot_area(note_end + 16.0, 190.0)
   strip = plot_area(plot.bottom + 12.0, 36.0)

@@ -1,0 +1,97 @@
+// The panel that compares the offers, by what each costs the client from ordinary years to rare.
+import /src/comparison { Comparison, Outcome }
+import /src/money { Money }
+import /src/rarity { Rarity }
+import ./axes {
+  MoneyAxis, legend_left, page_left, page_right, plot_area, plot_left, plot_right, x_of,
+}
+import ./canvas { Area, Canvas, Pen, Point }
+
+// None of these is close to a color that shades a payer.
+const colors: [Str] = ["#7b3fb5", "#12906b", "#30363d", "#d6409f", "#8f8416", "#1aa7c0"]
+const dash_patterns: [Str] = ["none", "8 4", "2 3", "10 3 2 3"]
+
+// Offers that cost the same share a line, so the earlier ones are wider, to show at its sides.
+fn pen_of(offer_index: Int) -> Pen {
+  Pen {
+    color: colors[offer_index % colors.size],
+    width: max(3.2 - 0.5 * F64(offer_index), 1.7),
+    dashes: dash_patterns[offer_index / colors.size % dash_patterns.size],
+  }
+}
+
+// Offers often differ by thousands in an ordinary year and by millions in the worst. An even scale
+// would then hide where they cross.
+fn choose_scale(outcomes: [Outcome]) -> MoneyAxis {
+  highest = outcomes.map(outcome => outcome.costs[outcome.costs.size - 1]).max()
+    else panic("there's an offer")
+  medians = outcomes.map(outcome => outcome.costs[outcome.costs.size / 2])
+  if medians.filter(median => median > 0).min() is some(ordinary) and highest > ordinary * 8 {
+    MoneyAxis.compressed(highest, ordinary)
+  } else {
+    MoneyAxis.linear(highest)
+  }
+}
+
+// A cost holds until the next year's rarity, so the line is a staircase and makes up no cost in
+// between. Costs only rise, so steps that are less than a pixel apart can be drawn as one.
+fn staircase(costs: [Money], plot: Area, scale: MoneyAxis) -> List<Point> {
+  var points: List<Point> = [Point { x: plot_left, y: scale.y_of(costs[0], plot) }]
+  for at in 1..costs.size {
+    x = x_of(Rarity.at(at, costs.size))
+    previous = points[points.size - 1]
+    if x - previous.x < 1.0 { continue }
+    points.push(Point { x, y: scale.y_of(costs[at - 1], plot) })
+    points.push(Point { x, y: scale.y_of(costs[at], plot) })
+  }
+
+  if costs.size == 1 { points.push(Point { ..points[0], x: plot_right }) }
+  points
+}
+
+// Draws the panel below `top`, and returns where it ends.
+pub fn draw(edit canvas: Canvas, top: F64, comparison: Comparison, currency: Str) -> F64 {
+  year_count = comparison.years.size
+  scale = choose_scale(comparison.outcomes)
+  var note = "Premiums plus the losses that the client keeps. Each offer's years are ranked by this cost, and lower is better."
+  if scale.is_compressed() { note.add(" The scale is compressed toward the top.") }
+  note_end = canvas.heading(page_left, page_right, top, "What a year costs the client", note)
+
+  plot = plot_area(note_end + 16.0, 300.0)
+  axes.draw_rarity_grid(edit canvas, plot, year_count)
+  scale.draw(edit canvas, plot, currency)
+  for at, outcome in comparison.outcomes {
+    points = staircase(outcome.costs, plot, scale)
+    canvas.line(points, pen_of(at))
+    canvas.circle(points[points.size - 1], 3.5, pen_of(at).color, pen_of(at))
+  }
+
+  axis_end = axes.draw_rarity_labels(
+    edit canvas,
+    plot.bottom,
+    year_count,
+    "How often a year costs this much or more",
+  )
+  max(axis_end, draw_legend(edit canvas, plot.top - 6.0, comparison.outcomes, currency))
+}
+
+fn draw_legend(edit canvas: Canvas, top: F64, outcomes: [Outcome], currency: Str) -> F64 {
+  left = legend_left + 32.0
+  var y = top
+  for at, outcome in outcomes {
+    canvas.across(legend_left, left - 8.0, y + 8.5, pen_of(at))
+    y = canvas.paragraph(left, page_right, y, outcome.offer.name, :strong)
+    figures = [
+      ("Premiums", outcome.offer.premium),
+      ("Average cost", outcome.average_cost()),
+      ("Highest cost", outcome.costs[outcome.costs.size - 1]),
+    ]
+    for (label, amount) in figures {
+      y = canvas.figure(left, page_right, y, label, money.exact(amount, currency), :note)
+    }
+
+    y += 12.0
+  }
+
+  y
+}
