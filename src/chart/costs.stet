@@ -6,6 +6,7 @@ import ./axes {
   MoneyAxis, legend_left, page_left, page_right, plot_area, plot_left, plot_right, x_of,
 }
 import ./canvas { Area, Canvas, Pen, Point }
+import ./marks { Marks }
 
 // None of these is close to a color that shades a payer.
 const colors: [Str] = ["#7b3fb5", "#12906b", "#30363d", "#d6409f", "#8f8416", "#1aa7c0"]
@@ -57,7 +58,8 @@ pub fn draw(edit canvas: Canvas, top: F64, comparison: Comparison, currency: Str
   if scale.is_compressed() { note.add(" The scale is compressed toward the top.") }
   note_end = canvas.heading(page_left, page_right, top, "What a year costs the client", note)
 
-  plot = plot_area(note_end + 16.0, 300.0)
+  marks = Marks(comparison.crossovers(), year_count)
+  plot = plot_area(note_end + 16.0 + marks.height(), 300.0)
   axes.draw_rarity_grid(edit canvas, plot, year_count)
   scale.draw(edit canvas, plot, currency)
   for at, outcome in comparison.outcomes {
@@ -66,13 +68,15 @@ pub fn draw(edit canvas: Canvas, top: F64, comparison: Comparison, currency: Str
     canvas.circle(points[points.size - 1], 3.5, pen_of(at).color, pen_of(at))
   }
 
+  marks.draw(edit canvas, comparison, plot, scale)
   axis_end = axes.draw_rarity_labels(
     edit canvas,
     plot.bottom,
     year_count,
     "How often a year costs this much or more",
   )
-  max(axis_end, draw_legend(edit canvas, plot.top - 6.0, comparison.outcomes, currency))
+  legend_end = draw_legend(edit canvas, plot.top - 6.0, comparison.outcomes, currency)
+  marks.explain(edit canvas, max(axis_end, legend_end) + 12.0, comparison, currency)
 }
 
 fn draw_legend(edit canvas: Canvas, top: F64, outcomes: [Outcome], currency: Str) -> F64 {

@@ -22,8 +22,12 @@ pub fn svg(comparison: Comparison, title: Str, currency: Str) -> Text {
 }
 
 fn introduction(year_count: Int) -> Text {
-  "From {year_count.with_noun("possible year", "possible years")}, with ordinary years on the left and rare ones on the right. "
-    + "Nothing rarer than 1 in {year_count.with_commas()} can be told from them, and figures on gray rest on fewer than {few_years} years."
+  "From {year_count.with_noun("possible year", "possible years")}, which can show nothing rarer than "
+    + "1 in {year_count.with_commas()}. Figures on a gray ground rest on fewer than {few_years} years."
 }
 
-const footnote = "Where years crowd together, a bar is their average. When a layer's yearly cap is spent, the client keeps its slice of later losses, and no higher layer drops down."
+const footnote = """
+  Where years crowd together, a bar is their average. The worst year is the one with the largest
+  losses, which may not be the one that costs the client most. When a layer's yearly cap is spent,
+  the client keeps its slice of later losses, and no higher layer drops down.
+  """
