@@ -6,6 +6,7 @@ import ./chart/page
 import ./comparison { Comparison }
 import ./input
 import ./ledger
+import ./years { first_skipped_number }
 
 // Shows who pays in ordinary and in rare years, under competing offers of insurance.
 data Options {
@@ -57,6 +58,13 @@ fn run(options: Options) {
   if options.out is some(out) { refuse_to_overwrite_input(out, options) }
   years = read_table(options.years, text => input.read_years(text))
   offers = read_table(options.offers, text => input.read_offers(text))
+  if first_skipped_number(years) is some(number) {
+    io.print_error(
+      "whopays: warning: year {number} isn't listed, so it isn't counted. "
+        + "A year without losses needs a row with an empty loss."
+    )
+  }
+
   comparison = Comparison(years, offers)
 
   io.save_or_print(options.out?.path(), add => {

@@ -65,6 +65,16 @@ test "the chart has its title, its currency and the worst year's figures" with s
   })
 }
 
+test "skipped years get a warning, and don't stretch the axis" with scenarios {
+  with_tool(() => {
+    write_file("gaps", "year,loss\n1,5\n100,7\n")
+    run = run_command("gaps offers")
+    expect run.exit_code == 0
+    expect run.stderr.starts_with("whopays: warning: year 2 isn't listed, so it isn't counted.")
+    expect run.stdout.contains(">1 in 2</text>") and not run.stdout.contains("1 in 100")
+  })
+}
+
 test "a table with a mistake is named, and the last output is left alone" with scenarios {
   with_tool(() => {
     write_file("out", "earlier")

@@ -28,3 +28,17 @@ pub fn mildest_first(take years: List<Year>) -> List<Year> {
   years.sort_by(year => year.total)
   years
 }
+
+// If the years are all numbered, returns the first number that they skip. Loss models often leave
+// out the years without losses, which would make every other year look more common than it is.
+pub fn first_skipped_number(years: [Year]) -> Int? {
+  var numbers = List<Int>()
+  for year in years { numbers.push(try year.name.to_int()) }
+  numbers.sort()
+  numbers.dedup()
+  for at in 1..numbers.size {
+    if numbers[at - 1] + 1 < numbers[at] { return numbers[at - 1] + 1 }
+  }
+
+  none
+}
