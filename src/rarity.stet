@@ -29,7 +29,7 @@ pub fn Rarity.label(self) -> Text {
   "1 in {shown.text().without_trailing_zeros().with_commas()}"
 }
 
-// A figure that rests on fewer years than this could be quite different in another sample.
+// A figure that rests on no more years than this could be quite different in another sample.
 pub const few_years = 10
 
 test "labels are rounded down" {

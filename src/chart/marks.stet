@@ -8,9 +8,14 @@ import ./canvas { Area, Canvas, Pen, Point, ink, muted_ink }
 const flag_radius = 10.0
 const flag_spacing = 2.0 * flag_radius + 3.0
 
-// Two offers that cost nearly the same can cross many times within a few pixels. Those crossovers
-// share a flag. Flags that would still collide stand in different lanes, of which 0 is the lowest.
+// Two offers that cost nearly the same can cross many times, each a few pixels from the last. Such
+// a run shares a flag. Flags that would still collide stand in different lanes, and 0 is the
+// lowest.
 type Flag { crossovers: List<Crossover>, x: F64, lane: Int }
+
+fn Flag.last_x(self, year_count: Int) -> F64 {
+  x_of(Rarity.at(@crossovers[@crossovers.size - 1].position, year_count))
+}
 
 pub type Marks { flags: List<Flag> }
 
@@ -20,7 +25,7 @@ pub fn Marks.new(crossovers: [Crossover], year_count: Int) -> Marks {
   for crossover in crossovers {
     x = x_of(Rarity.at(crossover.position, year_count))
     pair = (min(crossover.cheaper, crossover.dearer), max(crossover.cheaper, crossover.dearer))
-    if latest_of_pair.get(pair) is some(at) and x - flags[at].x < flag_spacing {
+    if latest_of_pair.get(pair) is some(at) and x - flags[at].last_x(year_count) < flag_spacing {
       flags[at].crossovers.push(crossover)
     } else {
       latest_of_pair[pair] = flags.size
@@ -115,8 +120,7 @@ fn Flag.sentence(self, comparison: Comparison, currency: Str) -> Text {
   higher = money.exact(dearer.costs[last.position], currency)
   change =
     "{cheaper.offer.name} becomes cheaper than {dearer.offer.name}: {lower} against {higher}."
-  if @crossovers.size == 1 { return "At {rarity}, {change}" }
-
   start = Rarity.at(@crossovers[0].position, comparison.years.size).label()
-  "Two lines cross {@crossovers.size.with_commas()} times from {start}, until at {rarity}, {change}"
+  if start == rarity { return "At {rarity}, {change}" }
+  "From {start}, the lead changes {@crossovers.size.with_commas()} times. At {rarity}, {change}"
 }

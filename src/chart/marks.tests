@@ -14,6 +14,13 @@ test "only close crossovers of the same two offers share a flag" {
     == [([500, 502], 0), ([501], 1), ([900], 0)]
 }
 
+test "a long run of close crossovers has one flag" {
+  expect Marks(
+    List.filled_by(40, at => crossing(100 + 20 * at, at % 2, 1 - at % 2)),
+    1000,
+  ).flags.size == 1
+}
+
 type Position = Int where 1 <= it < 40
 type OfferIndex = Int where 0 <= it < 4
 
@@ -42,5 +49,5 @@ test "a flag's sentence says who leads, where, and by how much" {
   expect Marks(crossovers, 3).flags[0].sentence(comparison, "$")
     == "At 1 in 1.5, Capped becomes cheaper than Open: $20 against $35."
   expect Flag { crossovers, x: 0.0, lane: 0 }.sentence(comparison, "$")
-    == "Two lines cross 2 times from 1 in 1.5, until at 1 in 3, Open becomes cheaper than Capped: $55 against $420."
+    == "From 1 in 1.5, the lead changes 2 times. At 1 in 3, Open becomes cheaper than Capped: $55 against $420."
 }

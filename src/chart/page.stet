@@ -23,7 +23,7 @@ pub fn svg(comparison: Comparison, title: Str, currency: Str) -> Text {
 
 fn introduction(year_count: Int) -> Text {
   "From {year_count.with_noun("possible year", "possible years")}, which can show nothing rarer than "
-    + "1 in {year_count.with_commas()}. Figures on a gray ground rest on fewer than {few_years} years."
+    + "1 in {year_count.with_commas()}. Figures on a gray ground rest on {few_years} years or fewer."
 }
 
 const footnote = """
