@@ -2,10 +2,14 @@
 """Runs the built program, $PROGRAM, on random tables, and checks it against a model of its own."""
 import csv
 import io
+import math
 import os
 import random
+import re
 import subprocess
 from collections import Counter
+from itertools import permutations
+from xml.etree import ElementTree
 
 # Each layer is (name, premium, deductible, limit, yearly cap), in cents. None is unlimited.
 OFFERS = {
@@ -72,5 +76,64 @@ def check_ledger(years):
     assert dict(paid) == {(year, offer): sum(years[year]) for year in years for offer in OFFERS}
 
 
+def shown(cents):
+    return f"${cents // 100:,}" + (f".{cents % 100:02}" if cents % 100 else "")
+
+
+def check_crossovers(years, words):
+    costs = {name: sorted(cost(layers, losses) for losses in years.values()) for name, layers in OFFERS.items()}
+    found = {}
+    for a, b in permutations(OFFERS, 2):
+        for at in range(1, len(years)):
+            if costs[a][at] < costs[b][at] and costs[a][at - 1] >= costs[b][at - 1]:
+                found[a, b, shown(costs[a][at]), shown(costs[b][at])] = len(years) / (len(years) - at)
+
+    sentences = re.findall(r"At 1 in (\S+), (.+?) becomes cheaper than (.+?): (\S+) against (\S+)\.(?= )", words)
+    for one_in, *crossover in sentences:
+        assert 0.99 < float(one_in.replace(",", "")) / found[tuple(crossover)] <= 1, crossover
+
+    # Close crossovers share a sentence, but how each pair ends up is always told.
+    def last_of_each_pair(crossovers):
+        return {frozenset(crossover[:2]): tuple(crossover) for crossover in crossovers}
+
+    told = last_of_each_pair(sentence[1:] for sentence in sentences)
+    assert told == last_of_each_pair(sorted(found, key=found.get))
+
+
+def check_worst_bars(years, chart):
+    """Each panel's last bar, and the strip below it, are shaded in proportion to what the layers pay."""
+    worst = max(years.values(), key=sum)
+    stacks, top = [], None
+    for rect in chart.findall("{*}rect[@x]"):
+        x, y, width, height = (float(rect.get(name)) for name in ["x", "y", "width", "height"])
+        if abs(x + width - 780) < 0.02 and rect.get("fill") != "#f3f4f6":
+            if top is None or abs(y + height - top) > 0.02:
+                stacks.append([])
+            red, _, blue = bytes.fromhex(rect.get("fill")[1:])
+            stacks[-1].append((blue > red, height))
+            top = y
+
+    assert len(stacks) == 2 * len(OFFERS)
+    for at, stack in enumerate(stacks):
+        payouts = [payout(layer, worst) for layer in list(OFFERS.values())[at // 2]]
+        whole = sum(height for _, height in stack)
+        drawn = [height / whole for is_insurer, height in stack if is_insurer]
+        for share, paid in zip(drawn, filter(None, payouts), strict=True):
+            assert math.isclose(share, paid / sum(worst), abs_tol=0.001), stack
+
+
+def check_chart(years):
+    chart = ElementTree.fromstring(run())
+    words = " ".join(text.text for text in chart.findall("{*}text"))
+    rarities = [int(digits.replace(",", "")) for digits in re.findall(r"1 in ([\d,]+)", words)]
+    assert max(rarities) == len(years)
+    check_crossovers(years, words)
+    check_worst_bars(years, chart)
+
+
 for year_count in [1, 2, 37, 10_000]:
-    check_ledger(write_tables(year_count))
+    years = write_tables(year_count)
+    check_ledger(years)
+    check_chart(years)
+
+check_chart(write_tables(250_000))

@@ -1,0 +1,39 @@
+import /src/cover { Offer }
+import /src/money { Money }
+import /src/samples { layer, year }
+
+// Reaches from a cent to trillions, while a year's total stays within what can be held.
+type Cents = Int where 0 <= it <= 1_000_000_000_000_000
+
+data Terms { premium: Cents, deductible: Cents, limit: Cents?, cap: Cents? }
+
+fn amount(cents: Cents) -> money.Amount { Money.units(cents) }
+
+fn offer_of(terms: Terms) -> Offer {
+  limit = terms.limit.map(cents => amount(cents))
+  cap = terms.cap.map(cents => amount(cents))
+  Offer("O", [layer("L", amount(terms.deductible), limit, cap, amount(terms.premium))])
+}
+
+test "any years and offers can be drawn" (
+  first: Cents,
+  more: [[Cents; 2]],
+  terms: Terms,
+  rivals: [Terms],
+) {
+  years =
+    [year("Y", [amount(first)])] + more.map(losses => year("Y", losses.map(cents => amount(cents))))
+  offers = [offer_of(terms)] + rivals.first_items(3).map(rival => offer_of(rival))
+  chart = svg(Comparison(years, offers), "Title", "$")
+  expect not chart.contains("NaN")
+    and not chart.lower_ascii().contains("inf")
+    and not chart.contains(`="-`)
+}
+
+test "the largest amounts can be drawn" {
+  most: money.Amount = 1_000_000_000_000_000
+  offers = [Offer("Dear", [layer("L", most, most, most, most)]), Offer("None", [])]
+  chart =
+    svg(Comparison([year("a", [0.01]), year("b", [0.02]), year("c", [most])], offers), "Title", "$")
+  expect chart.contains(">$2,000,000,000,000,000</text>")
+}
