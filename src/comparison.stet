@@ -51,6 +51,9 @@ pub fn Comparison.new(take years: List<Year>, offers: [Offer]) -> Comparison {
   require years.size >= 1
   claim is_permutation(result.years, old years)
   claim result.outcomes.map(outcome => outcome.offer) == offers
+  claim every outcome in result.outcomes {
+    every at, year in result.years { outcome.shares[at] == outcome.offer.split_year(year) }
+  }
 
   ranked = mildest_first(years)
   outcomes = offers.map(offer => Outcome(offer, ranked))
