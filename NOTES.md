@@ -13,3 +13,17 @@
 4. Every year that I supplied counts once, and a worse year is never shown as more ordinary than a milder one.
 5. An offer is marked as becoming cheaper than another exactly where it does, premiums included.
 6. A table with a mistake in it is refused, and never drawn as if it were right.
+
+## Other rules
+- An amount, a year's total losses and an offer's total premiums can each be at most 10^15, so that cents fit in 64 bits. A negative amount or a fraction of a cent is refused.
+- Names of columns, years, offers and layers are compared without regard to case or to spaces around them. A space in a column's name counts as an underscore.
+- A year's rows, or an offer's, needn't be together. Rows of empty cells are skipped.
+- The offers are refused if they have a named column that isn't known, since it may be a term that matters, or if an offer has two layers of one name.
+- If the years are all numbered and a number is skipped, there's a warning, and only the listed years count.
+- Years with equal losses keep the order of the table, and each has its own rank. A rarity is written rounded down.
+- An offer also "becomes cheaper" where it pulls ahead after a tie. One that's cheaper from the mildest year on has no mark.
+- Crossovers of the same two offers that follow each other within a flag's width share one flag, whose sentence describes the last.
+- With more than 50 years, a bar is the average of neighboring years, apart from the nine worst. The stretch that rests on ten years or fewer has a gray ground.
+- Who pays is drawn on an even scale, the same for every offer. The cost scale is compressed, and says so, when the highest cost is over eight times the lowest median cost above zero.
+- In the ledger, a name that a spreadsheet would run as a formula gets a ' before it.
+- `--out` may not name an input, and a run that fails leaves an earlier output as it was.
