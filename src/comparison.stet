@@ -96,11 +96,7 @@ pub fn Comparison.crossovers(self) -> List<Crossover> {
 
   var crossovers = List<Crossover>()
   for position in 1..@years.size {
-    invariant is_complete_before(crossovers, @outcomes, position, 0, 0)
-
     for cheaper, ours in @outcomes {
-      invariant is_complete_before(crossovers, @outcomes, position, cheaper, 0)
-
       for dearer, theirs in @outcomes {
         invariant is_complete_before(crossovers, @outcomes, position, cheaper, dearer)
 

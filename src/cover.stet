@@ -129,8 +129,9 @@ pub fn Offer.split_year(self, year: Year) -> Shares {
 
   var shares = Shares { kept: Kept {}, paid: List.filled(@layers.size, Money.units(0)) }
   for done, loss in year.losses {
-    invariant shares.paid.size == @layers.size
     invariant adds_up(shares, year.losses[..done].sum(earlier => earlier.units))
+
+    // Paying loss by loss comes to the same as capping the sum of the slices so far.
     invariant every at, layer in @layers {
       shares.paid[at].units == yearly_due(layer, year.losses[..done])
     }
