@@ -18,6 +18,7 @@
 - An amount, a year's total losses and an offer's total premiums can each be at most 10^15, so that cents fit in 64 bits. A negative amount or a fraction of a cent is refused.
 - Names of columns, years, offers and layers are compared without regard to case or to spaces around them. A space in a column's name counts as an underscore.
 - A year's rows, or an offer's, needn't be together. Rows of empty cells are skipped.
+- A column with no name has to be empty, in either table. That goes for an unnamed column of row numbers too.
 - The offers are refused if they have a named column that isn't known, since it may be a term that matters, or if an offer has two layers of one name.
 - If the years are all numbered and a number is skipped, there's a warning, and only the listed years count.
 - Years with equal losses keep the order of the table, and each has its own rank. A rarity is written rounded down.

@@ -15,7 +15,7 @@ Build it with `stet release -o out/whopays`, and try it on the example, which ha
 `--csv` gives the figures in place of the chart: what each payer pays under each offer in each year, to the cent. The exit code is 1 for a mistake in a table, 2 for a wrong option or an unreadable file, and 3 if the output couldn't be written. A million years with four million losses are drawn in about 3 seconds and 350 MB.
 
 ## The two tables
-Both are CSV, with amounts such as `1250.50`. **The years** have a row for each loss, and are all equally likely. List a year without losses too, with an empty loss, or it isn't counted. Other columns are ignored.
+Both are CSV, with amounts such as `1250.50`. **The years** have a row for each loss, and are all equally likely. List a year without losses too, with an empty loss, or it isn't counted. Other columns are ignored, if they have names.
 
     year,loss
     1,12000

@@ -35,7 +35,22 @@ fn Table.next(edit self) -> Bool {
   loop {
     has_row = @reader.next() catch e { fail malformed(e) }
     if not has_row { return false }
-    if not @reader.row.all(cell => cell.is_blank()) { return true }
+    if @reader.row.all(cell => cell.is_blank()) { continue }
+
+    @refuse_unnamed_values()
+    return true
+  }
+}
+
+// Spreadsheets leave empty columns with no name. A value in one has probably been pushed there by a
+// comma in an amount, and then the cells before it are wrong too.
+fn Table.refuse_unnamed_values(self) {
+  for at, cell in @reader.row {
+    if @reader.names[at].is_empty() and not cell.is_blank() {
+      fail @mistake(
+        "'{cell}' is in column {at + 1}, which has no name. Write amounts without commas"
+      )
+    }
   }
 }
 

@@ -66,6 +66,22 @@ test "a misspelled or unknown term isn't ignored" {
   ) == "the column 'share' isn't a term that can be applied"
 }
 
+test "a value under a column with no name is refused" {
+  advice = "which has no name. Write amounts without commas"
+  expect offers_mistake("A,P,10,000,100,1000,1500\n", offers_header.replace("\n", ",\n"))
+    == "line 2: '1500' is in column 7, {advice}"
+  expect years_mistake("year,loss,{each("", " ", "\"\"")}\n1,12,000\n")
+    == "line 2: '000' is in column 3, {advice}"
+  expect years_mistake("year,,loss,\n1,,5,\n2,12,500,\n") == "line 3: '12' is in column 2, {advice}"
+  expect years_mistake("year,loss,,\n1,5,,\n,,,7\n") == "line 3: '7' is in column 4, {advice}"
+}
+
+test "a column with no name and no values is passed over" {
+  expect read_years(",year,loss,,\n,1,12, ,\n") == [year("1", [12])]
+  expect read_offers(offers_header.replace("\n", ",\n") + "A,P,1,2,3,4,\n")[0].layers
+    == [layer("P", 2, 3, yearly_cap: 4, premium: 1)]
+}
+
 test "a damaged table is read or refused, without a panic" (position: u16, new_byte: u8?) {
   var damaged = concat([offers_header, "\"A, Ltd\",Base,5.25,10,90,180\nB,,,,,\n"])
   at = Int(position) % damaged.size
