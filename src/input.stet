@@ -60,15 +60,34 @@ fn Table.cell(self, column: Str) -> Str {
   unicode.trim(@reader.get(column) else panic("the columns were checked when the table was opened"))
 }
 
+fn Table.cell_after(self, column: Str) -> Str? {
+  at = try @reader.names.find_where(name => name == column)
+  unicode.trim(try @reader.row.get(at + 1))
+}
+
 fn Table.name(self, column: Str) -> Str {
   name = @cell(column)
   if name.is_empty() { fail @mistake("the {column} has no name") }
   name
 }
 
+// A row that has a comma in an amount, and leaves off an empty last cell, has the right number of
+// cells. 12,500 could then be two real values, but hardly anyone writes a zero as 000.
+fn could_be_thousands(cell: Str) -> Bool {
+  cell.size <= 3 and cell.parse_digits(10) is some(number) and number > 0
+}
+
+fn is_three_zeros(cell: Str) -> Bool { cell.cut('.').0 == "000" }
+
 fn Table.optional_amount(self, column: Str) -> Amount? {
   cell = @cell(column)
   if cell.is_empty() { return none }
+  if could_be_thousands(cell) and @cell_after(column) is some(next) and is_three_zeros(next) {
+    fail @mistake(
+      "'{cell},{next}' looks like one amount in two columns. Write amounts without commas"
+    )
+  }
+
   if Money.read(cell) is some(number) and Amount.of(number) is some(amount) { return amount }
   fail @mistake("the {column} '{cell}' isn't an amount such as 1250.50, from 0 to 10^15")
 }

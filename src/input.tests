@@ -82,6 +82,26 @@ test "a column with no name and no values is passed over" {
     == [layer("P", 2, 3, yearly_cap: 4, premium: 1)]
 }
 
+test "thousands that a comma has pushed into a named column are refused" {
+  advice = "looks like one amount in two columns. Write amounts without commas"
+  expect offers_mistake("A,P,10,000,100,1000\n") == "line 2: '10,000' {advice}"
+  expect offers_mistake("A,P,10,000,100,1000,\n", offers_header.replace("\n", ",\n"))
+    == "line 2: '10,000' {advice}"
+  expect years_mistake("year,loss,note\n1,120,000.50\n") == "line 2: '120,000.50' {advice}"
+}
+
+test "cells that only stand next to each other aren't taken for one amount" {
+  (loss, code) = each(
+    ("12.00", "000"),
+    ("1200", "000"),
+    ("0", "000"),
+    ("12", "0"),
+    ("12", "0001"),
+    ("12", "045"),
+  )
+  expect years_mistake("year,loss,code\n1,{loss},{code}\n") == "none"
+}
+
 test "a damaged table is read or refused, without a panic" (position: u16, new_byte: u8?) {
   var damaged = concat([offers_header, "\"A, Ltd\",Base,5.25,10,90,180\nB,,,,,\n"])
   at = Int(position) % damaged.size
