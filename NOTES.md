@@ -22,6 +22,7 @@
 - A column with no name has to be empty, in either table. That goes for an unnamed column of row numbers too.
 - A whole amount from 1 to 999 is refused if the next cell is `000`, with or without cents, since that's probably one amount with a comma. Written with its cents, as in `12.00,000`, it's accepted.
 - The offers are refused if they have a named column that isn't known, since it may be a term that matters, or if an offer has two layers of one name.
+- The order of an offer's rows never decides whether it's refused. A layer with a limit of 0 pays nothing, and may stand at either end of another layer, but not inside it.
 - If the years are all numbered and a number is skipped, there's a warning, and only the listed years count.
 - Years with equal losses keep the order of the table, and each has its own rank. A rarity is written rounded down.
 - An offer also "becomes cheaper" where it pulls ahead after a tie. One that's cheaper from the mildest year on has no mark.

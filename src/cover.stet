@@ -23,6 +23,25 @@ pub fn Layer.is_below(self, other: Layer) -> Bool {
   @limit is some(limit) and @deductible + limit <= other.deductible
 }
 
+// Whether each of the two layers starts before the other ends.
+spec fn overlap(one: Layer, other: Layer) -> Bool {
+  starts_before_end(one, other) and starts_before_end(other, one)
+}
+
+spec fn starts_before_end(one: Layer, other: Layer) -> Bool {
+  if other.limit is some(limit) {
+    one.deductible.units < other.deductible.units + limit.units
+  } else {
+    true
+  }
+}
+
+spec fn are_apart(layers: [Layer]) -> Bool {
+  every later in 0..layers.size {
+    every earlier in 0..later { not overlap(layers[earlier], layers[later]) }
+  }
+}
+
 // The layers run from the lowest up, and no two cover the same part of a loss.
 pub type Offer {
   pub readonly name: Text,
@@ -36,9 +55,16 @@ pub data Overlap { lower: Text, upper: Text }
 pub data PremiumsTooLarge {}
 
 pub fn Offer.new(name: Str, layers: [Layer]) -> Offer {
-  claim if succeeds { is_permutation(result.layers, layers) }
+  claim if succeeds {
+    is_permutation(result.layers, layers) and result.name == name
+  }
 
-  stacked = layers.sorted_by(layer => layer.deductible)
+  // An offer is only refused for one of these two reasons.
+  claim succeeds
+    == (are_apart(layers) and layers.sum(layer => layer.premium.units) <= 100_000_000_000_000_000)
+
+  // A layer with a limit of 0 fits below another that has the same deductible.
+  stacked = layers.sorted_by(layer => (layer.deductible, layer.limit != 0))
   for at in 1..stacked.size {
     if not stacked[at - 1].is_below(stacked[at]) {
       fail Overlap { lower: stacked[at - 1].name, upper: stacked[at].name }
@@ -51,6 +77,16 @@ pub fn Offer.new(name: Str, layers: [Layer]) -> Offer {
   }
 
   Offer { name, layers: stacked, premium }
+}
+
+pub proof fn order_never_decides_refusal(name: Str, layers: [Layer], reordered: [Layer]) {
+  require is_permutation(layers, reordered)
+  claim is_accepted(name, layers) == is_accepted(name, reordered)
+}
+
+fn is_accepted(name: Str, layers: [Layer]) -> Bool {
+  _ = Offer.new(name, layers) catch _ { return false }
+  true
 }
 
 // What the client keeps, by the reason that no layer pays it.

@@ -32,6 +32,12 @@ test "layers may touch, but not overlap" {
   ]) fails Overlap { lower: "Low", upper: "High" }
 }
 
+test "a layer with a limit of 0 may stand at either end of another, but not inside it" {
+  other = layer("Other", 10, 90)
+  expect Offer.new("A", [other, layer("Empty", each(10, 100), 0)]) succeeds
+  expect Offer.new("A", [other, layer("Empty", 50, 0)]) fails Overlap { .. }
+}
+
 test "a cap runs out partway through a year, and is whole again the next" {
   offer = tower()
   expect offer.split_year(year("bad", [100, 100, 100, 100]))

@@ -57,6 +57,13 @@ test "mistakes in the offers" {
     == "in the offer 'A', the premiums come to more than 10^15"
 }
 
+test "the order of an offer's rows doesn't decide whether it's refused" {
+  empty = "A,P,10,100,0,\n"
+  other = "A,X,10,100,{each("1000", "")},\n"
+  offers = read_offers(offers_header + each(empty + other, other + empty))
+  expect offers[0].layers.map(layer => layer.name) == ["P", "X"]
+}
+
 test "a misspelled or unknown term isn't ignored" {
   expect offers_mistake("A,L,1,0,5,9\n", "offer,layer,premium,deductible,limit,yearly_cp\n")
     == "the first line has to name the column 'yearly_cap'"
