@@ -121,6 +121,18 @@ spec fn payment_due(layer: Layer, loss: Money, earlier: Money) -> Int {
   if layer.yearly_cap is some(cap) { min(slice, max(cap.units - earlier.units, 0)) } else { slice }
 }
 
+// The part of a loss that's beyond the reach of the layers, in cents.
+spec fn above_layers(layers: [Layer], loss: Money) -> Int {
+  highest = layers.last() else return loss.units
+  limit = highest.limit else return 0
+  max(loss.units - highest.deductible.units - limit.units, 0)
+}
+
+// The part of a loss that's below one of the layers but in none of them, in cents.
+spec fn in_gaps(layers: [Layer], loss: Money) -> Int {
+  loss.units - above_layers(layers, loss) - layers.sum(layer => slice_of(layer, loss))
+}
+
 // Divides one loss, given what each layer has already paid this year.
 fn Offer.split_loss(self, loss: Amount, paid_earlier: [Money]) -> Shares {
   require paid_earlier.size == @layers.size
@@ -129,6 +141,11 @@ fn Offer.split_loss(self, loss: Amount, paid_earlier: [Money]) -> Shares {
   claim every at, layer in @layers {
     result.paid[at].units == payment_due(layer, loss, paid_earlier[at])
   }
+
+  claim result.kept.deductibles.units == in_gaps(@layers, loss)
+  claim result.kept.uninsured.units == above_layers(@layers, loss)
+  claim result.kept.cap_spent.units
+    == @layers.sum(layer => slice_of(layer, loss)) - result.paid.sum(paid => paid.units)
 
   var kept = Kept {}, paid = List<Money>()
   var divided: Money = 0  // The loss is divided from the bottom up, and this is how far.
@@ -158,10 +175,22 @@ pub fn Offer.split_year(self, year: Year) -> Shares {
   claim result.paid.size == @layers.size
   claim every at, layer in @layers { result.paid[at].units == yearly_due(layer, year.losses) }
 
+  claim result.kept.deductibles.units == year.losses.sum(loss => in_gaps(@layers, loss))
+  claim result.kept.uninsured.units == year.losses.sum(loss => above_layers(@layers, loss))
+  claim result.kept.cap_spent.units == @layers.sum(layer => over_cap(layer, year.losses))
+
   // No insurer is shown paying more than it has agreed to.
   claim every at, layer in @layers {
     if layer.yearly_cap is some(cap) { result.paid[at] <= cap }
   }
+
+  // The client is never told that a cap ran out when none did.
+  claim if result.kept.cap_spent > 0 {
+    any at, layer in @layers { layer.yearly_cap == result.paid[at] }
+  }
+
+  // Nor is it shown as uninsured if a layer has no limit.
+  claim if @layers.any(layer => layer.limit is none) { result.kept.uninsured == 0 }
 
   var shares = Shares { kept: Kept {}, paid: List.filled(@layers.size, Money.units(0)) }
   for done, loss in year.losses {
@@ -182,6 +211,12 @@ pub fn Offer.split_year(self, year: Year) -> Shares {
 spec fn yearly_due(layer: Layer, losses: [Amount]) -> Int {
   slices = losses.sum(loss => slice_of(layer, loss))
   if layer.yearly_cap is some(cap) { min(slices, cap.units) } else { slices }
+}
+
+// How far a layer's slices of a year's losses go beyond its cap, in cents.
+spec fn over_cap(layer: Layer, losses: [Amount]) -> Int {
+  cap = layer.yearly_cap else return 0
+  max(losses.sum(loss => slice_of(layer, loss)) - cap.units, 0)
 }
 
 fn Shares.add(edit self, more: Shares) {
