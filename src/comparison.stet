@@ -13,6 +13,7 @@ pub type Outcome {
 }
   claim is_permutation(@costs, @shares.map(shares => cost_of(@offer, shares)))
   claim every at in 1..@costs.size { @costs[at - 1] <= @costs[at] }
+  claim every cost in @costs { cost >= @offer.premium }
 
 fn Outcome.new(offer: Offer, years: [Year]) -> Outcome {
   shares = years.map(year => offer.split_year(year))
@@ -21,6 +22,8 @@ fn Outcome.new(offer: Offer, years: [Year]) -> Outcome {
 
 // Rounded to the nearest cent.
 pub fn Outcome.average_cost(self) -> Money {
+  claim 2 * (result.units * @costs.size - @costs.sum(cost => cost.units)).abs() <= @costs.size
+
   var cents: i128 = 0
   for cost in @costs { cents += cost.units }
   Money.units(Int((cents + @costs.size / 2) / @costs.size))
@@ -73,6 +76,10 @@ spec fn is_crossover(outcomes: [Outcome], position: Int, cheaper: Int, dearer: I
     and not (ours[position - 1] < theirs[position - 1])
 }
 
+spec fn comes_before(one: Crossover, other: Crossover) -> Bool {
+  (one.position, one.cheaper, one.dearer) < (other.position, other.cheaper, other.dearer)
+}
+
 // Whether `found` holds just the crossovers that come before this point of the search.
 spec fn is_complete_before(
   found: [Crossover],
@@ -93,6 +100,9 @@ pub fn Comparison.crossovers(self) -> List<Crossover> {
   claim every found: Crossover {
     result.has(found) == is_crossover(@outcomes, found.position, found.cheaper, found.dearer)
   }
+
+  // The marks rely on this order, and would count a repeat as another change of the lead.
+  claim every at in 1..result.size { comes_before(result[at - 1], result[at]) }
 
   var crossovers = List<Crossover>()
   for position in 1..@years.size {

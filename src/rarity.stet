@@ -21,12 +21,21 @@ pub fn Rarity.one_in(self) -> Hundredths {
   Hundredths.units(100 * @year_count / @rank)
 }
 
-// As in "1 in 2.85", "1 in 66.6" or "1 in 1,428". The places that are cut round it down too.
-pub fn Rarity.label(self) -> Text {
+// The T of "1 in T" as a label has it. The places that are cut round it down too.
+fn Rarity.shortened(self) -> Hundredths {
+  claim 100 <= result.units <= 100 * @year_count
+
+  // It's never above the true figure, and is within 1% of it.
+  claim 99 * @year_count < result.units * @rank <= 100 * @year_count
+
   hundredths = @one_in().units
   precision = if hundredths < 1000 { 1 } else if hundredths < 10_000 { 10 } else { 100 }
-  shown = Hundredths.units(hundredths / precision * precision)
-  "1 in {shown.text().without_trailing_zeros().with_commas()}"
+  Hundredths.units(hundredths / precision * precision)
+}
+
+// As in "1 in 2.85", "1 in 66.6" or "1 in 1,428".
+pub fn Rarity.label(self) -> Text {
+  "1 in {@shortened().text().without_trailing_zeros().with_commas()}"
 }
 
 // A figure that rests on no more years than this could be quite different in another sample.

@@ -15,6 +15,7 @@ pub fn Year.new(name: Str) -> Year { Year { name, losses: [], total: 0 } }
 
 pub fn Year.add_loss(edit self, loss: Amount) {
   claim if succeeds { @losses == old @losses + [loss] }
+  claim fails == (old @total.units + loss.units > 100_000_000_000_000_000)
 
   @total = Amount.of(@total + loss) else fail TotalTooLarge {}
   @losses.push(loss)

@@ -97,8 +97,17 @@ pub fn draw_rarity_labels(edit canvas: Canvas, top: F64, year_count: Int, meanin
 // nearly even below it and logarithmic above, so that it can still show a cost of zero.
 pub type MoneyAxis { ticks: List<Money>, knee: Money? = none } where ticks.size >= 2
 
+// Whether the ticks rise from zero to `highest` or beyond, so that no amount is off the scale.
+spec fn MoneyAxis.spans(self, highest: Money) -> Bool {
+  @ticks[0] == 0
+    and @ticks[@ticks.size - 1] >= highest
+    and every at in 1..@ticks.size { @ticks[at - 1] < @ticks[at] }
+}
+
 // An even scale that reaches `highest` in at most five round steps.
 pub fn MoneyAxis.linear(highest: Money) -> MoneyAxis {
+  claim result.spans(highest)
+
   cents = max(highest.units, 1)
   step = round_numbers.first_where(step => cents.ceil_div(step) <= 5)
     else panic("the last step spans any amount")
@@ -107,7 +116,8 @@ pub fn MoneyAxis.linear(highest: Money) -> MoneyAxis {
 
 // A scale that gives room both to amounts near `ordinary` and to a much larger `highest`.
 pub fn MoneyAxis.compressed(highest: Money, ordinary: Money) -> MoneyAxis {
-  require 0 < ordinary < highest
+  require 0 < ordinary < highest <= 10_000_000_000_000_000
+  claim result.spans(highest)
 
   has_room_for_all = highest.units / ordinary.units < 1000
   var ticks: List<Money> = [0]
