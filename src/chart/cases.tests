@@ -1,0 +1,79 @@
+// Years and offers to draw, with the figures that a chart of them should show. Those come from
+// `split_year`, which is proved, and not from a Comparison.
+import random
+import /src/comparison { Comparison }
+import /src/cover { Layer, Offer }
+import /src/money { Amount, Money }
+import /src/samples { layer, year }
+import /src/years { Year }
+import ./page
+import ./reading { Panel, panels_of }
+
+pub data Case { years: List<Year>, offers: List<Offer> }
+
+// The panel of costs, and then a panel for each offer.
+pub fn Case.panels(self) -> List<Panel> {
+  panels_of(page.svg(Comparison(@years, @offers), "Title", "$"))
+}
+
+// What each year costs the client, in cents, from the lowest up.
+pub fn Case.costs(self, offer: Offer) -> List<Int> {
+  premiums = offer.layers.sum(layer => layer.premium.units)
+  @years
+    .map(year => premiums + year.total.units - offer.split_year(year).paid.sum(paid => paid.units))
+    .sorted()
+}
+
+// The amounts are small, so that ties, zeros and spent caps are common.
+pub type Small = Int where 0 <= it <= 40
+pub data Terms { premium: Small, gap: Small, limit: Small, cap: Small? }
+
+pub data Sketch { years: List<List<u8>>, offers: List<List<Terms>> }
+  where 1 <= years.size <= 60 and 1 <= offers.size <= 4
+
+fn dollars(count: Int) -> Amount { Money.units(100 * count) }
+
+pub fn Sketch.case(self) -> Case {
+  var case = Case { years: [], offers: [] }
+  for at, losses in @years {
+    case.years.push(year("Y{at}", losses.map(loss => dollars(loss))))
+  }
+
+  for stack in @offers {
+    var layers = List<Layer>(), reach = 0
+    for at, terms in stack.first_items(4) {
+      cap = terms.cap.map(cap => dollars(cap))
+      deductible = dollars(reach + terms.gap)
+      layers.push(layer("L{at}", deductible, dollars(terms.limit), cap, dollars(terms.premium)))
+      reach += terms.gap + terms.limit
+    }
+
+    case.offers.push(Offer("O{case.offers.size}", layers))
+  }
+
+  case
+}
+
+// A few losses a year, of up to `largest`, and most of them far smaller. The last two offers cost
+// nearly the same, so that among many years they cross again and again.
+pub fn market(year_count: Int, largest: Amount) -> Case {
+  var rng = random.new(7), years = List<Year>()
+  for at in 0..year_count {
+    losses = List.filled_by(rng.below(6), _ => {
+      Amount(Money.units(rng.below(largest.units) / (1 + rng.below(300))))
+    })
+
+    years.push(year("Y{at}", losses))
+  }
+
+  offers = [
+    Offer("None", []),
+    Offer("Tower", [layer("Low", 20, 80, 150, 90.01), layer("High", 150, none, 20_000, 210)]),
+    Offer("Capped", [layer("Only", 0, 300, 200, 140)]),
+    Offer("Open", [layer("Only", 25, 160, none, 101.50)]),
+  ]
+  Case { years, offers }
+}
+
+// Tries a check on charts from one year to many, with both kinds of cost scale.
+pub fn any_market() -> Case { market(each(1, 2, 11, 50, 51, 2000), each(1_500, 90_000)) }
