@@ -54,13 +54,18 @@ pub fn Sketch.case(self) -> Case {
   case
 }
 
-// A few losses a year, of up to `largest`, and most of them far smaller. The last two offers cost
-// nearly the same, so that among many years they cross again and again.
-pub fn market(year_count: Int, largest: Amount) -> Case {
+// A loss is up to `largest` cents, divided by a number up to `spread`.
+pub table Losses | largest: Int | spread: Int {
+  steady         | 20_000       | 1
+  wild           | 9_000_000    | 300
+}
+
+// A few losses a year, and offers whose lines cross.
+pub fn market(year_count: Int, kind: Losses) -> Case {
   var rng = random.new(7), years = List<Year>()
   for at in 0..year_count {
     losses = List.filled_by(rng.below(6), _ => {
-      Amount(Money.units(rng.below(largest.units) / (1 + rng.below(300))))
+      Amount(Money.units(rng.below(kind.largest) / (1 + rng.below(kind.spread))))
     })
 
     years.push(year("Y{at}", losses))
@@ -75,5 +80,14 @@ pub fn market(year_count: Int, largest: Amount) -> Case {
   Case { years, offers }
 }
 
-// Tries a check on charts from one year to many, with both kinds of cost scale.
-pub fn any_market() -> Case { market(each(1, 2, 11, 50, 51, 2000), each(1_500, 90_000)) }
+// Makes a test run on charts from one year to many, with both kinds of cost scale.
+pub fn any_market() -> Case { market(each(1, 2, 11, 50, 51, 2000), each(Losses.all)) }
+
+// The lead changes at every year, since the policy only pays off in those with two losses.
+pub fn seesaw(year_count: Int) -> Case {
+  years = List.filled_by(year_count, at => {
+    year("Y{at}", [dollars(100 + 10 * at)] + List.filled(at % 2, dollars(2)))
+  })
+
+  Case { years, offers: [Offer("None", []), Offer("Policy", [layer("Only", 0, 2, none, 3)])] }
+}

@@ -1,7 +1,8 @@
 // Checks that what a client would read from the finished picture is true.
-import /src/money { Money }
-import ./cases { Case, Sketch, any_market }
-import ./reading { Panel, Plot, Shape, is_near, rounding }
+import /src/cover { Offer }
+import /src/money { Money, exact }
+import ./cases { Case, Sketch, any_market, market, seesaw }
+import ./reading { Panel, Plot, Shape, is_near, number_in, rounding }
 
 // The knee that NOTES.md's rule gives the cost scale, if that should be compressed.
 fn knee_of(case: Case) -> F64? {
@@ -77,3 +78,121 @@ test "each line and its legend give an offer's cost, premiums included" {
 }
 
 test "the lines are right for any small tables" (sketch: Sketch) { check_costs(sketch.case()) }
+
+// Where the ring for a crossover belongs, and what a sentence about it says.
+data Crossing { x: F64, y: F64, one_in: F64, words: Text }
+
+const flag_width = 23.0
+
+// The crossovers of two offers, in the runs that share a flag.
+fn runs_between(case: Case, pair: [Offer; 2], plot: Plot) -> List<List<Crossing>> {
+  costs = pair.map(offer => case.costs(offer))
+  var runs = List<List<Crossing>>(), last_x = F64.min_value()
+  for at in 1..case.years.size {
+    for (us, them) in [(0, 1), (1, 0)] {
+      (ours, theirs) = (costs[us][at], costs[them][at])
+      if ours >= theirs or costs[us][at - 1] < costs[them][at - 1] { continue }
+
+      x = plot.x_of_year(at)
+      if x - last_x >= flag_width { runs.push([]) }
+      last_x = x
+      runs[runs.size - 1].push(Crossing {
+        x,
+        y: plot.y_of(F64(ours)),
+        one_in: F64(case.years.size) / F64(case.years.size - at),
+        words: "{pair[us].name} becomes cheaper than {pair[them].name}: "
+          + "{exact(Money.units(ours), "$")} against {exact(Money.units(theirs), "$")}.",
+      })
+    }
+  }
+
+  runs
+}
+
+fn runs_of(case: Case, plot: Plot) -> List<List<Crossing>> {
+  var runs = List<List<Crossing>>()
+  for at, one in case.offers {
+    for other in case.offers[..at] { runs.append(runs_between(case, [one, other], plot)) }
+  }
+
+  runs
+}
+
+fn is_ring_of(ring: Shape, crossing: Crossing) -> Bool {
+  is_near(ring.number("cx"), crossing.x) and is_near(ring.number("cy"), crossing.y)
+}
+
+// Whether the sentence has this rarity after these words, rounded down by less than 1%.
+fn gives_rarity(sentence: Str, words: Str, one_in: F64) -> Bool {
+  rest = sentence.cut_text("{words} 1 in ").1 else return false
+  0.99 * one_in < number_in(rest.cut_text(", ").0) <= one_in
+}
+
+fn describes(sentence: Str, run: [Crossing]) -> Bool {
+  last = run[run.size - 1]
+  if not (sentence.ends_with(", {last.words}") and gives_rarity(sentence, "At", last.one_in)) {
+    return false
+  }
+
+  // A run that's too short for its ends to have different labels is told as one crossover.
+  if sentence.starts_with("At ") { return last.one_in < 1.011 * run[0].one_in }
+  gives_rarity(sentence, "From", run[0].one_in) and sentence.contains(" changes {run.size} times. ")
+}
+
+fn check_marks(case: Case) {
+  panel = case.panels()[0]
+  plot = panel.plot(knee_of(case))
+  runs = runs_of(case, plot)
+  expect panel.says("No offer overtakes another") == (runs.is_empty() and case.offers.size > 1)
+
+  // Every ring is at a crossover, and every crossover has a ring, or is within a pixel of one.
+  rings = panel.all("circle").filter(circle => circle.get("r") == "4")
+  for ring in rings {
+    expect runs.any(run => run.any(crossing => is_ring_of(ring, crossing)))
+  }
+
+  for run in runs {
+    ringed = run.filter(crossing => rings.any(ring => is_ring_of(ring, crossing)))
+    for crossing in run { expect ringed.any(near => 0.0 <= crossing.x - near.x < 1.0) }
+  }
+
+  // A number is drawn twice: in a flag above the plot, and before a sentence below it.
+  var flags = List<(Shape, Text)>()
+  for number in 1..=runs.size {
+    in_flag = find_text(panel, "{number}")
+    in_list = find_text(panel, "{number}", in_flag + 1)
+    flags.push((panel.shapes[in_flag - 1], panel.shapes[in_list + 1].text))
+  }
+
+  expect panel.all("circle").count(circle => circle.get("r") == "10") == 2 * runs.size
+  stems = panel.all("polyline").filter(line => line.get("stroke-dasharray") == "2 3")
+  for run in runs {
+    [(flag, _)] = flags.filter(((_, sentence)) => describes(sentence, run))
+      else panic("one sentence should say that {run[run.size - 1].words}")
+    expect is_near(flag.number("cx"), run[0].x) and flag.number("cy") < plot.top
+    expect stems.any(stem => {
+      ends = stem.points()
+      ends[0] == (flag.number("cx"), flag.number("cy")) and is_near(ends[1].1, run[0].y)
+    })
+  }
+}
+
+test "the rings, flags and sentences are where one offer becomes cheaper" {
+  check_marks(any_market())
+}
+
+test "the marks are right for any small tables" (sketch: Sketch) { check_marks(sketch.case()) }
+
+test "the marks are right where the lead changes several times in a pixel" {
+  case = seesaw(300)
+  run = runs_of(case, case.panels()[0].plot())[0]
+  expect run.size > 250 and run[2].x - run[0].x < 1.0
+  check_marks(case)
+}
+
+test "the markets have both kinds of scale, and crossovers both alone and in runs" {
+  expect knee_of(market(2000, :steady)) is none and knee_of(market(2000, :wild)) is not none
+  case = market(2000, :steady)
+  runs = runs_of(case, case.panels()[0].plot())
+  expect runs.any(run => run.size == 1) and runs.any(run => run.size > 1)
+}

@@ -21,7 +21,7 @@ pub fn Shape.points(self) -> List<(F64, F64)> {
   })
 }
 
-fn number_in(text: Str) -> F64 {
+pub fn number_in(text: Str) -> F64 {
   text.replace(",", "").to_float() else panic("'{text}' isn't a number")
 }
 
