@@ -109,6 +109,74 @@ test "cells that only stand next to each other aren't taken for one amount" {
   expect years_mistake("year,loss,code\n1,{loss},{code}\n") == "none"
 }
 
+// With so few names, rows often share one.
+type Name = a | b | c
+
+fn cell_of(amount: Amount?) -> Text { amount?.text() else "" }
+
+// Writes a table with its columns rotated by `turn`, and every other row in capitals.
+fn table_of(rows: [List<Text>], turn: u8) -> Text {
+  var text = ""
+  for at, row in rows {
+    first = Int(turn) % row.size
+    line = (row[first..] + row[..first]).join(",")
+    text.add("{if at % 2 == 0 { line } else { line.upper_ascii() }}\n")
+  }
+
+  text
+}
+
+fn cents(count: Int) -> Amount { Money.units(count) }
+
+test "each loss is read into its own year, once and in order" (rows: [(Name, u32?)], turn: u8) {
+  var cells: List<List<Text>> = [["year", "loss", "cause"]], expected = Map<Text, List<Amount>>()
+  for (name, count) in rows {
+    loss = count.map(units => cents(units))
+    cells.push([name.name, cell_of(loss), "fire"])
+    edit losses = expected.get_or_insert(name.name, [])
+    if loss is some(amount) { losses.push(amount) }
+  }
+
+  if rows.is_empty() { return }
+  expect read_years(table_of(cells, turn)).map(year => (year.name.lower_ascii(), year.losses))
+    == expected.map((name, losses) => (name, losses))
+}
+
+data Row { offer: Name, premium: u32, gap: u8, limit: u8, cap: u32?, place: u8 }
+
+test "each term is read into its own layer, whatever the order of rows and columns" (
+  rows: [Row],
+  turn: u8,
+) {
+  var placed = List<(u8, List<Text>)>(), expected = Map<Text, List<Layer>>(), reach = 0
+  for at, row in rows {
+    cap = row.cap.map(cap => cents(cap))
+    made = layer("{at}", cents(reach + row.gap), cents(row.limit), cap, cents(row.premium))
+    reach += Int(row.gap) + row.limit
+    expected.get_or_insert(row.offer.name, []).push(made)
+
+    terms: List<Amount?> = [made.premium, made.deductible, made.limit, made.yearly_cap]
+    placed.push((row.place, [row.offer.name, made.name] + terms.map(term => cell_of(term))))
+  }
+
+  if rows.is_empty() { return }
+  header: List<Text> = ["offer", "layer", "premium", "deductible", "limit", "yearly_cap"]
+  cells = [header] + placed.sorted().map(((_, row)) => row)
+  offers = read_offers(table_of(cells, turn))
+  expect offers.size == expected.size
+  for offer in offers {
+    expect offer.layers.sorted_by(layer => layer.name.to_int() else panic("layers are numbered"))
+      == expected.get(offer.name.lower_ascii())
+  }
+}
+
+test "a comma in any term of a full row is refused, however many columns have no name" {
+  var terms = ["10", "100", "1000", "1500"]
+  terms[each(0..4)] = each("1,000", "12,500", "1,250.50", "1,234,567", "10,5")
+  header = offers_header.replace("\n", "{",".repeat(each(0..3))}\n")
+  expect offers_mistake("A,P,{terms.join(",")}{each("", ",")}\n", header).starts_with("line 2: ")
+}
+
 test "a damaged table is read or refused, without a panic" (position: u16, new_byte: u8?) {
   var damaged = concat([offers_header, "\"A, Ltd\",Base,5.25,10,90,180\nB,,,,,\n"])
   at = Int(position) % damaged.size
