@@ -60,19 +60,37 @@ def cost(layers, losses):
     return sum(losses) + sum(layer[1] - payout(layer, losses) for layer in layers)
 
 
+def kept(layers, losses):
+    """What the client keeps, by the ledger's name for each part. The layers run from the lowest up."""
+    parts = {"deductibles": 0, "cap spent": 0}
+    reach = 0
+    for name, premium, deductible, limit, cap in layers:
+        parts["deductibles"] += sum(min(loss, deductible) - min(loss, reach) for loss in losses)
+        uncapped = payout((name, premium, deductible, limit, None), losses)
+        parts["cap spent"] += 0 if cap is None else max(uncapped - cap, 0)
+        reach = math.inf if limit is None else deductible + limit
+    return parts | {"uninsured": sum(loss - reach for loss in losses if loss > reach)}
+
+
 def check_ledger(years):
     rows = list(csv.DictReader(io.StringIO(run("--csv"))))
-    assert list(dict.fromkeys(row["year"] for row in rows)) == sorted(years, key=lambda y: sum(years[y]))
+    ranked = sorted(years, key=lambda year: sum(years[year]))
+    ranks = {year: len(years) - at for at, year in enumerate(ranked)}
+    assert list(dict.fromkeys(row["year"] for row in rows)) == ranked
     assert rows[-1]["one_in"] == f"{len(years)}.00"
 
     paid = Counter()
     for row in rows:
         losses, layers = years[row["year"]], OFFERS[row["offer"]]
         paid[row["year"], row["offer"]] += int(row["pays"].replace(".", ""))
+        assert row["one_in"] == dollars(100 * len(years) // ranks[row["year"]]), row
+        assert row["losses"] == dollars(sum(losses)), row
         assert row["cost_with_premiums"] == dollars(cost(layers, losses)), row
         if row["payer"] == "insurer":
             [layer] = [layer for layer in layers if layer[0] == row["part"]]
             assert row["pays"] == dollars(payout(layer, losses)), row
+        else:
+            assert row["pays"] == dollars(kept(layers, losses)[row["part"]]), row
     assert dict(paid) == {(year, offer): sum(years[year]) for year in years for offer in OFFERS}
 
 
