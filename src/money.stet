@@ -31,4 +31,7 @@ test "amounts are written for people" {
   expect short(0.20, "$") == "$0.20"
   expect short(20_000, "$") == "$20k"
   expect short(1_500_000, "$") == "$1.5M"
+  expect short(500_000_000, "$") == "$500M"
+  expect short(2_000_000_000, "$") == "$2B"
+  expect short(1_000_000_000_000_000, "$") == "$1000T"
 }

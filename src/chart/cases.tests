@@ -11,10 +11,10 @@ import ./reading { Panel, panels_of }
 
 pub data Case { years: List<Year>, offers: List<Offer> }
 
+pub fn Case.svg(self) -> Text { page.svg(Comparison(@years, @offers), "Title", "$") }
+
 // The panel of costs, and then a panel for each offer.
-pub fn Case.panels(self) -> List<Panel> {
-  panels_of(page.svg(Comparison(@years, @offers), "Title", "$"))
-}
+pub fn Case.panels(self) -> List<Panel> { panels_of(@svg()) }
 
 // What each year costs the client, in cents, from the lowest up.
 pub fn Case.costs(self, offer: Offer) -> List<Int> {
@@ -55,9 +55,10 @@ pub fn Sketch.case(self) -> Case {
 }
 
 // A loss is up to `largest` cents, divided by a number up to `spread`.
-pub table Losses | largest: Int | spread: Int {
-  steady         | 20_000       | 1
-  wild           | 9_000_000    | 300
+pub table Losses | largest: Int        | spread: Int {
+  steady         | 20_000              | 1
+  wild           | 9_000_000           | 300
+  vast           | 900_000_000_000_000 | 10_000
 }
 
 // A few losses a year, and offers whose lines cross.

@@ -3,7 +3,7 @@ import /src/cover { Offer }
 import /src/money { Money, exact }
 import /src/years { Year }
 import ./cases { Case, Sketch, any_market, market, seesaw }
-import ./reading { Panel, Plot, Shape, is_near, number_in, rounding }
+import ./reading { Panel, Plot, Shape, is_near, number_in, page_height, rounding }
 
 // The knee that NOTES.md's rule gives the cost scale, if that should be compressed.
 fn knee_of(case: Case) -> F64? {
@@ -215,6 +215,16 @@ fn check_legend(panel: Panel, offer: Offer, worst: Year) -> List<Text> {
   expect panel.figure_beside(panel.shapes[find_text(panel, "Worst year ({worst.name})")])
     == worst.total
 
+  // A layer's terms follow its name, and may be wrapped.
+  words = panel.all("text").map(text => text.text).join(" ")
+  for layer in offer.layers {
+    limit = if layer.limit is some(most) { "Up to {exact(most, "$")}" } else { "All" }
+    cap = if layer.yearly_cap is some(most) { "at most {exact(most, "$")} a" } else { "with no" }
+    expect words.contains(
+      " {layer.name} {limit} of each loss above {exact(layer.deductible, "$")}, {cap} year"
+    )
+  }
+
   var colors = List<Text>()
   for (name, cents) in payments(offer, worst) {
     label = panel.shapes[find_text(panel, name)]
@@ -310,6 +320,8 @@ test "the bars are right for any small tables" (sketch: Sketch) { check_payers(s
 test "each plot ends at the number of years, and is gray from the tenth worst" {
   year_count = each(1, 10, 11, 3000)
   case = market(year_count, :steady)
+  expect case.svg().contains(">From {year_count.with_commas()} possible year")
+  expect case.svg().contains("nothing rarer than 1 in {year_count.with_commas()}.")
   for at, panel in case.panels() {
     plot = panel.plot(if at == 0 { knee_of(case) } else { none })
     expect plot.rarest == F64(year_count)
@@ -321,5 +333,14 @@ test "each plot ends at the number of years, and is gray from the tenth worst" {
       if year_count <= 10 { plot.left } else { plot.x_of_year(year_count - 10) },
     )
     expect is_near(gray.number("x") + gray.number("width"), plot.right)
+  }
+}
+
+test "no panel runs into another, or off the page" (sketch: Sketch) {
+  case = sketch.case()
+  panels = case.panels()
+  for at, panel in panels {
+    bottom = panels.get(at + 1)?.top else page_height(case.svg())
+    for shape in panel.shapes { expect shape.levels().all(y => panel.top < y < bottom) }
   }
 }

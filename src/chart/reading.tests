@@ -21,6 +21,16 @@ pub fn Shape.points(self) -> List<(F64, F64)> {
   })
 }
 
+// The y of each of its corners, or of a circle's top and bottom, or of a text's baseline.
+pub fn Shape.levels(self) -> List<F64> {
+  match @tag {
+    "polyline" => @points().map(point => point.1)
+    "circle" => [@number("cy") - @number("r"), @number("cy") + @number("r")]
+    "rect" => [@number("y"), @number("y") + @number("height")]
+    else => [@number("y")]
+  }
+}
+
 pub fn number_in(text: Str) -> F64 {
   text.replace(",", "").to_float() else panic("'{text}' isn't a number")
 }
@@ -52,7 +62,7 @@ fn shape_of(source: Str) -> Shape {
 }
 
 // A heading, and all that's drawn from there to the next.
-pub data Panel { heading: Text, shapes: List<Shape> = [] }
+pub data Panel { heading: Text, top: F64, shapes: List<Shape> = [] }
 
 pub fn panels_of(svg: Str) -> List<Panel> {
   var panels = List<Panel>()
@@ -60,7 +70,7 @@ pub fn panels_of(svg: Str) -> List<Panel> {
     if source.starts_with("/") { continue }
     shape = shape_of(source)
     if shape.get("font-size") == "18" {
-      panels.push(Panel { heading: shape.text })
+      panels.push(Panel { heading: shape.text, top: shape.number("y") - 18.0 })
     } else if not panels.is_empty() {
       panels[panels.size - 1].shapes.push(shape)
     }
@@ -68,6 +78,8 @@ pub fn panels_of(svg: Str) -> List<Panel> {
 
   panels
 }
+
+pub fn page_height(svg: Str) -> F64 { shape_of(svg.trim_prefix("<")).number("height") }
 
 pub fn Panel.all(self, tag: Str) -> List<Shape> { @shapes.filter(shape => shape.tag == tag) }
 
