@@ -35,10 +35,20 @@ A layer pays the part of each loss above its `deductible`, up to its `limit`, un
 **Proved,** for any years and offers once they've been read:
 - The client's and the layers' shares add up to each loss, and to each year, to the cent. None is negative.
 - A layer pays exactly its slice of each loss until its yearly cap is spent, and never more than the cap.
-- Ranking the years loses and repeats none, and puts them in order of their total losses.
-- An offer's cost is its premiums plus what the client keeps. The crossovers that are found are exactly the places where one offer's ranked cost goes below another's.
-- No tick on the rarity axis, and no rarity worked out for a year, is beyond 1 in the number of years.
+- The client's share is divided exactly. "Uninsured" is what's above the highest layer, "cap spent" is what the layers would have paid but for their caps, and "deductibles" is the rest. A year has nothing under "cap spent" unless a layer has paid its whole cap.
+- Layers are refused as an offer just when two of them overlap or their premiums pass 10^15, whatever their order.
+- Ranking the years loses and repeats none, and puts them in order of their total losses. Grouping them into bars puts each in exactly one.
+- An offer's cost is its premiums plus what the client keeps, and its average is right to the nearest cent.
+- The crossovers that are found are exactly the places where one offer's ranked cost goes below another's, each once, from ordinary years to rare.
+- No tick on the rarity axis, and no rarity worked out for a year, is beyond 1 in the number of years. The figure for a label is rounded down, by less than 1%.
+- A money axis's ticks rise from zero to at least the amount that it's asked to reach.
 
-**Checked on every run:** nothing is placed beyond the end of the rarity axis, and no sum of money overflows.
+The proofs start after the tables have been read, and stop at the figures. They say nothing of where a shape is drawn or how a number is written, or about a run that stops at one of the checks below.
 
-**Only tested:** reading the tables and refusing mistakes, the average cost, and turning the figures into CSV and SVG, which includes the shading, the labels and the marks. A script compares the built program's ledger and chart with a separate model's figures.
+**Checked on every run:** no year or tick is placed beyond the end of the rarity axis, and no sum of money overflows.
+
+**Only tested:**
+- **Reading the tables,** and refusing their other mistakes. Generated tables are read back with their rows and columns in different orders. A thousands mark that leaves a correct row, as in `1,12,500` under `year,loss,note`, isn't caught (see NOTES.md).
+- **The picture.** src/chart/picture.tests reads the finished SVG by its own labels and legends, for generated tables and for samples of up to 2,000 years. It measures every cost line, ring, flag and shaded band against the proved shares, to a hundredth of a pixel, except that a step or a ring may be merged with one about a pixel to its side. It also checks the legends and the sentences. How a viewer's typeface fits the page isn't tested.
+- **The ledger.** A script compares every figure in the built program's ledger with a separate model's, for up to 10,000 years. It checks the chart's sentences and worst bars for up to 250,000.
+- **The rest:** the order of years that tie, the warning about skipped years, the exit codes and saving the output.

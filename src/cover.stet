@@ -84,6 +84,7 @@ pub proof fn order_never_decides_refusal(name: Str, layers: [Layer], reordered: 
   claim is_accepted(name, layers) == is_accepted(name, reordered)
 }
 
+// This is only for the claim above, which needs a failure as a value.
 fn is_accepted(name: Str, layers: [Layer]) -> Bool {
   _ = Offer.new(name, layers) catch _ { return false }
   true

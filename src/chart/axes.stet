@@ -116,6 +116,7 @@ pub fn MoneyAxis.linear(highest: Money) -> MoneyAxis {
 
 // A scale that gives room both to amounts near `ordinary` and to a much larger `highest`.
 pub fn MoneyAxis.compressed(highest: Money, ordinary: Money) -> MoneyAxis {
+  // This is the last power of ten that fits.
   require 0 < ordinary < highest <= 10_000_000_000_000_000
   claim result.spans(highest)
 
