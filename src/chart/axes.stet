@@ -116,7 +116,7 @@ pub fn MoneyAxis.linear(highest: Money) -> MoneyAxis {
 
 // A scale that gives room both to amounts near `ordinary` and to a much larger `highest`.
 pub fn MoneyAxis.compressed(highest: Money, ordinary: Money) -> MoneyAxis {
-  // This is the last power of ten that fits.
+  // No power of ten above this one can be held in cents, so the ticks have to end there.
   require 0 < ordinary < highest <= 10_000_000_000_000_000
   claim result.spans(highest)
 
