@@ -16,6 +16,17 @@ test "a year's rows needn't be together, and a year may have no losses" {
   expect read_years("year,loss\nA,10.5\nB,\na,3\n") == [year("A", [10.50, 3]), year("B", [])]
 }
 
+test "a year's number counts once, however it's written" {
+  again = each("01", "1.0", "1\u{200b}")
+  expect read_years("year,loss\n1,500\n{again},7\n") == [year("1", [500, 7])]
+}
+
+test "an offer isn't split by a difference in its name that can't be seen" {
+  again = each("Big  Co", "Big\u{a0}Co", "\u{feff}Big Co")
+  offers = read_offers(offers_header + "Big Co,Base,5,0,10,\n{again},Top,2,10,,\n")
+  expect offers.map(offer => (offer.name, offer.premium)) == [("Big Co", 7)]
+}
+
 test "a spreadsheet's export is read" {
   expect read_years("\u{feff}Cause, Loss ,Year\r\n\"fire, small\", 7 , 1\r\n,,\r\n")
     == [year("1", [7])]
