@@ -153,6 +153,64 @@ test "each loss is read into its own year, once and in order" (rows: [(Name, u32
     == expected.map((name, losses) => (name, losses))
 }
 
+// What can be in a name without a reader seeing it, and what a reader sees as one space.
+const unseen: [Str] = ["", "\u{200b}", "\u{feff}", "\u{ad}", "\u{200e}", "\u{2060}"]
+const spaces: [Str] = [" ", "  ", "\t", "\u{a0}", "\u{202f}", " \u{200b} "]
+
+// One of the ways to type a name, which a reader would take for the same.
+data Spelling { mark: u8, marked_at: u8, space: u8, is_padded: Bool, is_upper: Bool }
+
+fn Spelling.of(self, name: Str) -> Text {
+  padded: Text = if @is_padded { " {name} " } else { name }
+  at = Int(@marked_at) % (padded.size + 1)
+  marked = padded[..at] + unseen[Int(@mark) % unseen.size] + padded[at..]
+  spaced = marked.replace(" ", spaces[Int(@space) % spaces.size])
+  if @is_upper { spaced.upper_ascii() } else { spaced }
+}
+
+// A row has the names of different years, however alike, with each year's ways to write its number.
+const year_names: List<List<Text>> = [
+  ["1", "01", "001", "+1", "1.0", "01.00"],
+  ["10", "010", "10.0"],
+  ["0", "00", "0.0"],
+  ["-1", "-01"],
+  ["1.1"],
+  ["1.10"],
+  ["1e1"],
+  ["1 0"],
+  ["run 1"],
+  ["run1"],
+]
+
+test "rows are of one year just when a reader would say so" (rows: [(u8, u8, Spelling)]) {
+  var text = "year,loss\n", expected = Map<Int, List<Amount>>()
+  for at, (which, form, spelling) in rows {
+    meant = Int(which) % year_names.size
+    forms = year_names[meant]
+    text.add("{spelling.of(forms[Int(form) % forms.size])},{cents(at).text()}\n")
+    expected.get_or_insert(meant, []).push(cents(at))
+  }
+
+  if rows.is_empty() { return }
+  expect read_years(text).map(year => year.losses) == expected.values()
+}
+
+test "the names of offers, layers and columns are compared as a reader would" (
+  one: Spelling,
+  other: Spelling,
+) {
+  header = "offer,layer,premium,deductible,limit,{one.of("yearly cap")}\n"
+  rows = "{one.of("big co")},a,1,0,5,\nbigco,a,2,0,5,\n{other.of("big co")},b,4,5,5,\n"
+  expect read_offers(header + rows).map(offer => offer.premium) == [5, 2]
+  expect offers_mistake("A,{one.of("top up")},1,0,5,\nA,{other.of("top up")},1,5,5,\n")
+    .starts_with("line 3: 'A' already has a layer")
+  expect years_mistake("year,{one.of("loss")},{other.of("loss")}\n1,2,3\n").starts_with("line 1: ")
+}
+
+test "a name that can't be seen is no name" (spelling: Spelling) {
+  expect years_mistake("year,loss\n{spelling.of("")},5\n") == "line 2: the year has no name"
+}
+
 data Row { offer: Name, premium: u32, gap: u8, limit: u8, cap: u32?, place: u8 }
 
 test "each term is read into its own layer, whatever the order of rows and columns" (
