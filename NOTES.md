@@ -17,7 +17,8 @@
 
 ## Other rules
 - An amount, a year's total losses and an offer's total premiums can each be at most 10^15, so that cents fit in 64 bits. A negative amount or a fraction of a cent is refused.
-- Names of columns, years, offers and layers are compared without regard to case or to spaces around them. A space in a column's name counts as an underscore.
+- Names of columns, years, offers and layers are compared without regard to case, to spaces around them, to the kind or number of spaces between their words, or to marks that can't be seen. A space in a column's name counts as an underscore.
+- A year whose name is a whole number is the same year however that's written, as in `1`, `01` and `1.0`. Any other name is a label, so `1.1` and `1.10` are two years.
 - A year's rows, or an offer's, needn't be together. Rows of empty cells are skipped.
 - A column with no name has to be empty, in either table. That goes for an unnamed column of row numbers too.
 - A whole amount from 1 to 999 is refused if the next cell is `000`, with or without cents, since that's probably one amount with a comma. Written with its cents, as in `12.00,000`, it's accepted.

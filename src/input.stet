@@ -3,6 +3,7 @@ import csv
 import unicode
 import ./cover { Layer, Offer }
 import ./money { Amount, Money }
+import ./names
 import ./years { Year }
 
 // Something that the author of a table has to mend.
@@ -17,9 +18,7 @@ type Table { reader: csv.Reader }
 
 fn Table.new(text: Str, columns: [Str]) -> Table {
   var reader = csv.named_reader(text, ',') catch e { fail malformed(e) }
-  reader.rename_columns(name => unicode.name_key(name).replace(" ", "_")) catch e {
-    fail malformed(e)
-  }
+  reader.rename_columns(name => names.key(name).replace(" ", "_")) catch e { fail malformed(e) }
 
   for column in columns {
     if not reader.names.any(name => name == column) {
@@ -67,7 +66,7 @@ fn Table.cell_after(self, column: Str) -> Str? {
 
 fn Table.name(self, column: Str) -> Str {
   name = @cell(column)
-  if name.is_empty() { fail @mistake("the {column} has no name") }
+  if names.is_blank(name) { fail @mistake("the {column} has no name") }
   name
 }
 
@@ -101,7 +100,7 @@ pub fn read_years(text: Str) -> List<Year> {
   var table = Table(text, ["year", "loss"]), years = Map<Text, Year>()
   while table.next() {
     name = table.name("year")
-    edit year = years.get_or_insert_by(unicode.name_key(name), () => Year(name))
+    edit year = years.get_or_insert_by(names.year_key(name), () => Year(name))
     loss = table.optional_amount("loss") else continue
     year.add_loss(loss) catch _ {
       fail table.mistake("the losses of year '{name}' come to more than 10^15")
@@ -131,11 +130,11 @@ pub fn read_offers(text: Str) -> List<Offer> {
 
   while table.next() {
     name = table.name("offer")
-    edit draft = drafts.get_or_insert_by(unicode.name_key(name), () => Draft { name })
+    edit draft = drafts.get_or_insert_by(names.key(name), () => Draft { name })
     if layer_columns.all(column => table.cell(column).is_empty()) { continue }
 
     layer = table.layer()
-    if draft.layers.any(other => unicode.name_key(other.name) == unicode.name_key(layer.name)) {
+    if draft.layers.any(other => names.key(other.name) == names.key(layer.name)) {
       fail table.mistake("'{name}' already has a layer called '{layer.name}'")
     }
 

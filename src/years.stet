@@ -1,5 +1,6 @@
 // The possible years, each with its losses.
 import ./money { Amount }
+import ./names
 
 // The losses are in the order in which they happen.
 pub type Year {
@@ -34,7 +35,7 @@ pub fn mildest_first(take years: List<Year>) -> List<Year> {
 // out the years without losses, which would make every other year look more common than it is.
 pub fn first_skipped_number(years: [Year]) -> Int? {
   var numbers = List<Int>()
-  for year in years { numbers.push(try year.name.to_int()) }
+  for year in years { numbers.push(try names.year_number(year.name)) }
   numbers.sort()
   numbers.dedup()
   for at in 1..numbers.size {
