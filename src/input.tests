@@ -108,6 +108,17 @@ test "thousands that a comma has pushed into a named column are refused" {
   expect years_mistake("year,loss,note\n1,120,000.50\n") == "line 2: '120,000.50' {advice}"
 }
 
+test "thousands after a point aren't taken for cents" {
+  expect years_mistake("year,loss\n1,12.500\n")
+    == "line 2: the loss '12.500' could mean 12500 or 12.50, so write one of those"
+  expect offers_mistake("A,P,10.000,25.000,100.000,\n").starts_with("line 2: the premium '10.000' ")
+}
+
+test "thousands that a comma has pushed into the next term are refused" {
+  expect offers_mistake("A,P,1,050,100,1000\n")
+    == "line 2: '1,050' looks like one amount in two columns. Write amounts without commas"
+}
+
 test "cells that only stand next to each other aren't taken for one amount" {
   (loss, code) = each(
     ("12.00", "000"),
