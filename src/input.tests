@@ -257,6 +257,38 @@ test "a comma in any term of a full row is refused, however many columns have no
   expect offers_mistake("A,P,{terms.join(",")}{each("", ",")}\n", header).starts_with("line 2: ")
 }
 
+type Thousands = Int where 1 <= it <= 999
+type Group = Int where 0 <= it <= 999
+
+test "an amount with a thousands mark is never read as another amount" (
+  thousands: Thousands,
+  group: Group,
+) {
+  mark = each(",", ".", " ", "'", "\u{a0}")
+  amount = "{thousands}{mark}{group.zero_pad(3)}"
+  expect years_mistake("year,loss\n1,{amount}\n").starts_with("line 2: ")
+
+  var terms: List<Text> = ["5", "7", "9"]
+  terms[each(0..3)] = amount
+  expect offers_mistake("A,P,{terms.join(",")},\n").starts_with("line 2: ")
+
+  // If the empty cap is left off, a comma makes up the cell. 12,500 is then two correct amounts.
+  if mark == "," and group >= 100 { return }
+  expect offers_mistake("A,P,{terms.join(",")}\n").starts_with("line 2: ")
+}
+
+test "an amount that can only mean one thing is read" (count: u32) {
+  amount = cents(count)
+  text = amount.text()
+  var forms: List<Text> = [text, text.without_trailing_zeros(), "{text}00"]
+  if not (1 <= amount < 1000) { forms.push("{text}0") }
+  for form in forms {
+    expect read_years("year,loss\n1,{form}\n") == [year("1", [amount])]
+    expect read_offers(offers_header + "A,P,{form},{form},{form},{form}\n")[0].layers
+      == [layer("P", amount, amount, amount, amount)]
+  }
+}
+
 test "a damaged table is read or refused, without a panic" (position: u16, new_byte: u8?) {
   var damaged = concat([offers_header, "\"A, Ltd\",Base,5.25,10,90,180\nB,,,,,\n"])
   at = Int(position) % damaged.size
