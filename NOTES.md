@@ -5,7 +5,7 @@
 - **Is a deductible for each loss, or for the year?** Here it's for each loss, as the limit is. Only the cap is yearly. A layer's deductible counts from zero, and its limit comes on top of that.
 - **What makes a year severe?** Where the chart shades who pays, it's the year's total losses, so every offer is shown on the same years. Where it compares offers, each offer's years are ranked by what they cost the client, since many small losses can cost the client more than one large one. So "cheaper at 1 in 100" compares each offer's own 1-in-100 cost, and those may come from different years.
 - **How rare a year can N years support?** Here it's 1 in N. The k-th worst year is 1 in N/k, and nothing is extrapolated.
-- **Should a row be refused if it only might have a thousands mark in an amount?** `1,12,500` under `year,loss,note` is also a correct row for a loss of 12 with the note 500, and `12.500` is also a correct way to write 12.50. Here both are read as they stand, so rule 6 can't catch them. Refusing them would refuse some correct tables.
+- **Should a row be refused if it only might have a comma in an amount?** `1,12,500` under `year,loss,note` is also a correct row for a loss of 12 with the note 500, and `A,P,12,500,100,1000` is also a correct layer with a premium of 12. Here both are read as they stand, so rule 6 can't catch them. Refusing them would refuse some correct tables.
 
 ## Rules that must always hold
 1. What I keep and what the insurers pay add up to every loss, to the cent, and nobody's share is negative.
@@ -21,7 +21,8 @@
 - A year whose name is a whole number is the same year however that's written, as in `1`, `01` and `1.0`. Any other name is a label, so `1.1` and `1.10` are two years.
 - A year's rows, or an offer's, needn't be together. Rows of empty cells are skipped.
 - A column with no name has to be empty, in either table. That goes for an unnamed column of row numbers too.
-- A whole amount from 1 to 999 is refused if the next cell is `000`, with or without cents, since that's probably one amount with a comma. Written with its cents, as in `12.00,000`, it's accepted.
+- A whole amount from 1 to 999 is refused if the next cell is `000`, or is a layer's term such as `050`, with or without cents, since that's probably one amount with a comma. Written with its cents, as in `12.00,000`, it's accepted.
+- An amount with one to three digits before its point and three after, such as `12.500`, is refused, since the point may mark thousands. `0.500` and `1250.500` are accepted.
 - The offers are refused if they have a named column that isn't known, since it may be a term that matters, or if an offer has two layers of one name.
 - The order of an offer's rows never decides whether it's refused. A layer with a limit of 0 pays nothing, and may stand at either end of another layer, but not inside it.
 - If the years are all numbered and a number is skipped, there's a warning, and only the listed years count.

@@ -59,37 +59,59 @@ fn Table.cell(self, column: Str) -> Str {
   unicode.trim(@reader.get(column) else panic("the columns were checked when the table was opened"))
 }
 
-fn Table.cell_after(self, column: Str) -> Str? {
-  at = try @reader.names.find_where(name => name == column)
-  unicode.trim(try @reader.row.get(at + 1))
-}
-
 fn Table.name(self, column: Str) -> Str {
   name = @cell(column)
   if names.is_blank(name) { fail @mistake("the {column} has no name") }
   name
 }
 
-// A row that has a comma in an amount, and leaves off an empty last cell, has the right number of
-// cells. 12,500 could then be two real values, but hardly anyone writes a zero as 000.
-fn could_be_thousands(cell: Str) -> Bool {
-  cell.size <= 3 and cell.parse_digits(10) is some(number) and number > 0
+// Whether these digits could stand before a thousands mark.
+fn could_be_thousands(digits: Str) -> Bool {
+  digits.size <= 3 and digits.parse_digits(10) is some(number) and number > 0
 }
 
-fn is_three_zeros(cell: Str) -> Bool { cell.cut('.').0 == "000" }
+fn is_three_digits(text: Str) -> Bool { text.size == 3 and text.parse_digits(10) is not none }
+
+const term_columns: [Str] = ["premium", "deductible", "limit", "yearly_cap"]
+
+// A row that has a comma in an amount, and leaves off an empty last cell, has the right number of
+// cells. 12,500 could then be two real values, but hardly anyone writes a zero as 000, or a term
+// of 50 as 050.
+fn Table.refuse_split_thousands(self, column: Str) {
+  at = @reader.names.find_where(name => name == column)
+    else panic("the columns were checked when the table was opened")
+  next = unicode.trim(@reader.row.get(at + 1) else return)
+  group = next.cut('.').0
+  is_padded_term =
+    group.starts_with("0") and is_three_digits(group) and term_columns.has(@reader.names[at + 1])
+  if group == "000" or is_padded_term {
+    fail @mistake(
+      "'{@cell(column)},{next}' looks like one amount in two columns. Write amounts without commas"
+    )
+  }
+}
 
 fn Table.optional_amount(self, column: Str) -> Amount? {
   cell = @cell(column)
   if cell.is_empty() { return none }
-  if could_be_thousands(cell) and @cell_after(column) is some(next) and is_three_zeros(next) {
+  if could_be_thousands(cell) { @refuse_split_thousands(column) }
+
+  amount = read_amount(cell)
+    else fail @mistake("the {column} '{cell}' isn't an amount such as 1250.50, from 0 to 10^15")
+
+  // Much of the world marks thousands with a point.
+  if cell.cut('.') is (whole, some(group))
+      and could_be_thousands(whole)
+      and is_three_digits(group) {
     fail @mistake(
-      "'{cell},{next}' looks like one amount in two columns. Write amounts without commas"
+      "the {column} '{cell}' could mean {whole}{group} or {amount.text()}, so write one of those"
     )
   }
 
-  if Money.read(cell) is some(number) and Amount.of(number) is some(amount) { return amount }
-  fail @mistake("the {column} '{cell}' isn't an amount such as 1250.50, from 0 to 10^15")
+  amount
 }
+
+fn read_amount(cell: Str) -> Amount? { Amount.of(try Money.read(cell)) }
 
 fn Table.amount(self, column: Str) -> Amount {
   @optional_amount(column) else fail @mistake("the {column} is empty, so write 0 if there's none")
@@ -111,7 +133,7 @@ pub fn read_years(text: Str) -> List<Year> {
   years.values()
 }
 
-const layer_columns: [Str] = ["layer", "premium", "deductible", "limit", "yearly_cap"]
+const layer_columns: [Str] = ["layer"] + term_columns
 
 // An offer whose rows are still being read.
 data Draft { name: Text, layers: List<Layer> = [] }
