@@ -51,3 +51,10 @@ test "a flag's sentence says who leads, where, and by how much" {
   expect Flag { crossovers, x: 0.0, lane: 0 }.sentence(comparison, "$")
     == "From 1 in 1.5, the lead changes 2 times. At 1 in 3, Open becomes cheaper than Capped: $55 against $420."
 }
+
+test "the lead isn't said to change when one offer only pulls ahead after ties" {
+  years = [year("", [0]), year("", [30]), year("", [20, 20]), year("", [50])]
+  comparison = Comparison(years, [Offer("None", []), Offer("Cover", [layer("", 20, 1)])])
+  expect Flag { crossovers: comparison.crossovers(), x: 0.0, lane: 0 }.sentence(comparison, "$")
+    == "From 1 in 1.33, Cover pulls ahead 2 times. At 1 in 4, Cover becomes cheaper than None: $49 against $50."
+}
