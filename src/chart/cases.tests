@@ -92,3 +92,20 @@ pub fn seesaw(year_count: Int) -> Case {
 
   Case { years, offers: [Offer("None", []), Offer("Policy", [layer("Only", 0, 2, none, 3)])] }
 }
+
+// How a policy does against no insurance, in a year with this many losses.
+pub table Standing | loss_count: Int {
+  dearer           | 1
+  level            | 2
+  cheaper          | 3
+}
+
+// The mildest years have these standings, and enough years follow that their crossovers are close.
+pub fn contest(standings: [Standing]) -> Case {
+  years = List.filled_by(standings.size + 30, at => {
+    count = standings.get(at)?.loss_count else Standing.level.loss_count
+    year("Y{at}", List.filled(count, dollars(60 * (at + 1) / count)))
+  })
+
+  Case { years, offers: [Offer("None", []), Offer("Policy", [layer("Only", 0, 1, none, 2)])] }
+}

@@ -2,7 +2,7 @@
 import /src/cover { Offer }
 import /src/money { Money, exact }
 import /src/years { Year }
-import ./cases { Case, Sketch, any_market, market, seesaw }
+import ./cases { Case, Standing, Sketch, any_market, contest, market, seesaw }
 import ./reading { Panel, Plot, Shape, is_near, number_in, page_height, rounding }
 
 // The knee that NOTES.md's rule gives the cost scale, if that should be compressed.
@@ -80,8 +80,16 @@ test "each line and its legend give an offer's cost, premiums included" {
 
 test "the lines are right for any small tables" (sketch: Sketch) { check_costs(sketch.case()) }
 
-// Where the ring for a crossover belongs, and what a sentence about it says.
-data Crossing { x: F64, y: F64, one_in: F64, words: Text }
+// Where the ring for a crossover belongs, and what a sentence about it says. `leads` counts the
+// turns that the two offers have had at being the cheaper, and a tie doesn't end a turn.
+data Crossing { x: F64, y: F64, one_in: F64, leader: Text, leads: Int, words: Text }
+
+fn count_leads(ours: [Int], theirs: [Int]) -> Int {
+  var signs = List.filled_by(ours.size, at => (ours[at] - theirs[at]).sign())
+  signs.retain(sign => sign != 0)
+  signs.dedup()
+  signs.size
+}
 
 const flag_width = 23.0
 
@@ -101,6 +109,8 @@ fn runs_between(case: Case, pair: [Offer; 2], plot: Plot) -> List<List<Crossing>
         x,
         y: plot.y_of(F64(ours)),
         one_in: F64(case.years.size) / F64(case.years.size - at),
+        leader: pair[us].name,
+        leads: count_leads(costs[us][..at + 1], costs[them][..at + 1]),
         words: "{pair[us].name} becomes cheaper than {pair[them].name}: "
           + "{exact(Money.units(ours), "$")} against {exact(Money.units(theirs), "$")}.",
       })
@@ -137,7 +147,14 @@ fn describes(sentence: Str, run: [Crossing]) -> Bool {
 
   // A run that's too short for its ends to have different labels is told as one crossover.
   if sentence.starts_with("At ") { return last.one_in < 1.011 * run[0].one_in }
-  gives_rarity(sentence, "From", run[0].one_in) and sentence.contains(" changes {run.size} times. ")
+  leads = last.leads - run[0].leads + 1
+  story = if leads > 1 {
+    "the lead changes {leads}"
+  } else {
+    "{last.leader} pulls ahead {run.size}"
+  }
+
+  gives_rarity(sentence, "From", run[0].one_in) and sentence.contains(", {story} times. ")
 }
 
 fn check_marks(case: Case) {
@@ -189,6 +206,10 @@ test "the marks are right where the lead changes several times in a pixel" {
   run = runs_of(case, case.panels()[0].plot())[0]
   expect run.size > 250 and run[2].x - run[0].x < 1.0
   check_marks(case)
+}
+
+test "the marks are right for any run of wins, ties and losses" (standings: [Standing]) {
+  check_marks(contest(standings.first_items(100)))
 }
 
 test "the markets have both kinds of scale, and crossovers both alone and in runs" {
