@@ -28,7 +28,7 @@
 - If the years are all numbered and a number is skipped, there's a warning, and only the listed years count.
 - Years with equal losses keep the order of the table, and each has its own rank. A rarity is written rounded down.
 - An offer also "becomes cheaper" where it pulls ahead after a tie. One that's cheaper from the mildest year on has no mark.
-- Crossovers of the same two offers that follow each other within a flag's width share one flag, whose sentence describes the last.
+- Crossovers of the same two offers that follow each other within a flag's width share one flag, whose sentence describes the last. It says that the lead changes only if both offers lead in turn, and otherwise how often the one pulls ahead.
 - With more than 50 years, a bar is the average of neighboring years, apart from the nine worst. The stretch that rests on ten years or fewer has a gray ground.
 - Who pays is drawn on an even scale, the same for every offer. The cost scale is compressed, and says so, when the highest cost is over eight times the lowest median cost above zero.
 - In the ledger, a name that a spreadsheet would run as a formula gets a ' before it.

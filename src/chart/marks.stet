@@ -122,5 +122,15 @@ fn Flag.sentence(self, comparison: Comparison, currency: Str) -> Text {
     "{cheaper.offer.name} becomes cheaper than {dearer.offer.name}: {lower} against {higher}."
   start = Rarity.at(@crossovers[0].position, comparison.years.size).label()
   if start == rarity { return "At {rarity}, {change}" }
-  "From {start}, the lead changes {@crossovers.size.with_commas()} times. At {rarity}, {change}"
+
+  // An offer that pulls ahead again after a tie hasn't taken the lead from the other.
+  var leaders = @crossovers.map(crossover => crossover.cheaper)
+  leaders.dedup()
+  story = if leaders.size > 1 {
+    "the lead changes {leaders.size.with_commas()}"
+  } else {
+    "{cheaper.offer.name} pulls ahead {@crossovers.size.with_commas()}"
+  }
+
+  "From {start}, {story} times. At {rarity}, {change}"
 }

@@ -212,6 +212,10 @@ test "the marks are right for any run of wins, ties and losses" (standings: [Sta
   check_marks(contest(standings.first_items(100)))
 }
 
+test "the marks are right where one offer pulls ahead after each tie" {
+  check_marks(contest([:level, :dearer, :level, :dearer]))
+}
+
 test "the markets have both kinds of scale, and crossovers both alone and in runs" {
   expect knee_of(market(2000, :steady)) is none and knee_of(market(2000, :wild)) is not none
   case = market(2000, :steady)
