@@ -13,3 +13,9 @@ test "a name can't break the picture" {
   canvas.text(1.0, 2.5, "<b>&\u{1}", :body)
   expect canvas.svg("Title", 10.0, 10.0).contains(">&lt;b&gt;&amp;\u{fffd}</text>")
 }
+
+test "a name in Cyrillic capitals is given the room that it takes in Arial" {
+  name = "МЕЖДУНАРОДНОЕ СТРАХОВОЕ ОБЩЕСТВО"
+  expect Font.body.width_of(name) >= 286.1
+  expect Font.strong.width_of(name) >= 291.4
+}
