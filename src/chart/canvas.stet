@@ -16,18 +16,26 @@ pub table Font | size: F64 | weight: Int | color: Str {
 
 pub fn Font.line_height(self) -> F64 { @size * 1.35 }
 
+// The most that a character takes in regular Arial, in ems.
+fn ems_of(char: Char) -> F64 {
+  match char {
+    ' ' | ',' | '.' | ':' | 'I' | 'f' | 'i' | 'j' | 'l' | 't' => 0.33
+    '(' | ')' | '-' | 'r' => 0.37
+    'M' | 'W' | 'm' | 'w' | '%' => 0.95
+    'G' | 'O' | 'Q' => 0.78
+    'A'..='Z' | '&' => 0.73
+    'a'..='z' | '0'..='9' | '$' => 0.57
+    _ if "æœŵŉďπσφψωώжмфшщъыюљњ©®¼½¾".contains("{char}") => 0.95
+    _ if "@ÆŒŴΉΜΨΎЂЋЉЊЖМШЩЫЮ—…™№".contains("{char}") => 1.08
+    _ if unicode.is_upper(char) => 0.81
+    else => 0.62 * F64(unicode.display_width("{char}"))
+  }
+}
+
 // The viewer chooses the typeface, so this is an estimate, and it errs on the wide side.
 pub fn Font.width_of(self, text: Str) -> F64 {
   var ems = 0.0
-  for char in text.chars {
-    ems += match char {
-      ' ' | ',' | '.' | 'f' | 'i' | 'j' | 'l' | 'r' | 't' => 0.33
-      'M' | 'W' | 'm' | 'w' | '@' | '%' => 0.95
-      'A'..='Z' | '&' => 0.72
-      else => 0.57 * F64(unicode.display_width("{char}"))
-    }
-  }
-
+  for char in text.chars { ems += ems_of(char) }
   ems * @size * if @weight > 400 { 1.08 } else { 1.0 }
 }
 
