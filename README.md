@@ -15,7 +15,7 @@ Build it with `stet release -o out/whopays`, and try it on the example, which ha
 `--csv` gives the figures in place of the chart: what each payer pays under each offer in each year, to the cent. The exit code is 1 for a mistake in a table, 2 for a wrong option or an unreadable file, and 3 if the output couldn't be written. A million years with four million losses are drawn in about 3 seconds and 350 MB.
 
 ## The two tables
-Both are CSV, with amounts such as `1250.50`. **The years** have a row for each loss, and are all equally likely. List a year without losses too, with an empty loss, or it isn't counted. Other columns are ignored, if they have names.
+Both are CSV, with amounts such as `1250.50`, and no thousands marks. **The years** have a row for each loss, and are all equally likely. List a year without losses too, with an empty loss, or it isn't counted. Other columns are ignored, if they have names.
 
     year,loss
     1,12000
@@ -43,12 +43,12 @@ A layer pays the part of each loss above its `deductible`, up to its `limit`, un
 - No tick on the rarity axis, and no rarity worked out for a year, is beyond 1 in the number of years. The figure for a label is rounded down, by less than 1%.
 - A money axis's ticks rise from zero to at least the amount that it's asked to reach.
 
-The proofs start after the tables have been read, and stop at the figures. They say nothing of where a shape is drawn or how a number is written, or about a run that stops at one of the checks below.
+The proofs start after the tables have been read, and stop at the figures. They say nothing of where a shape is drawn or how a number is written, or about a run that stops at one of the checks below. That each axis and rarity is given the right number of years is only tested.
 
 **Checked on every run:** no year or tick is placed beyond the end of the rarity axis, and no sum of money overflows.
 
 **Only tested:**
-- **Reading the tables,** and refusing their other mistakes. Generated tables are read back with their rows and columns in different orders. A thousands mark that leaves a correct row, as in `1,12,500` under `year,loss,note`, isn't caught (see NOTES.md).
-- **The picture.** src/chart/picture.tests reads the finished SVG by its own labels and legends, for generated tables and for samples of up to 2,000 years. It measures every cost line, ring, flag and shaded band against the proved shares, to a hundredth of a pixel, except that a step or a ring may be merged with one about a pixel to its side. It also checks the legends and the sentences. How a viewer's typeface fits the page isn't tested.
+- **Reading the tables,** and refusing their other mistakes. Generated tables are read back with their rows and columns in different orders, and their names spelled in different ways. A comma in an amount that leaves a correct row, as in `1,12,500` under `year,loss,note`, isn't caught (see NOTES.md).
+- **The picture.** src/chart/picture.tests reads the finished SVG by its own labels and legends, for generated tables and for samples of up to 2,000 years. It measures every cost line, ring, flag and shaded band against the proved shares, to a hundredth of a pixel, except that a step or a ring may be merged with one about a pixel to its side. It also checks the legends and the sentences. Latin, Greek and Cyrillic names are tested to fit the page in Arial's widths. Other scripts and typefaces aren't.
 - **The ledger.** A script compares every figure in the built program's ledger with a separate model's, for up to 10,000 years. It checks the chart's sentences and worst bars for up to 250,000.
 - **The rest:** the order of years that tie, the warning about skipped years, the exit codes and saving the output.
