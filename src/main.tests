@@ -86,6 +86,36 @@ test "a table with a mistake is named, and the last output is left alone" with s
   })
 }
 
+const offers_header = "offer,layer,premium,deductible,limit,yearly_cap\n"
+const one_layer = "A,P,10,100,1000,\n"
+
+// Expects the same refusal of the chart and of the ledger, with nothing printed or saved.
+fn expect_refused(years: Str, offer_rows: Str, message: Str) {
+  with_tool(() => {
+    write_file("years", years)
+    write_file("offers", offers_header + offer_rows)
+    for options in ["", " --csv", " -o out", " --csv -o out"] {
+      expect run_command("years offers{options}") == refusal(1, message)
+    }
+
+    expect read_file("out") is none
+  })
+}
+
+test "a row of totals isn't drawn as a year" with scenarios {
+  advice = "looks like a row of totals. Remove the row, or rename it if it's a real year"
+  expect_refused(
+    "year,loss\n1,200\n2,\n3,900\nTotal,1100\n",
+    one_layer,
+    "years: line 5: 'Total' {advice}",
+  )
+  expect_refused(
+    "year,loss\n2021/22,100\n2021/22,50\n2021/22 SUBTOTAL,150\n2022/23,300\n",
+    one_layer,
+    "years: line 4: '2021/22 SUBTOTAL' {advice}",
+  )
+}
+
 test "files that can't be used" with scenarios {
   with_tool(() => {
     expect run_command("gone offers") == refusal(2, "gone: no such file or folder")
