@@ -222,6 +222,37 @@ test "a name that can't be seen is no name" (spelling: Spelling) {
   expect years_mistake("year,loss\n{spelling.of("")},5\n") == "line 2: the year has no name"
 }
 
+// The rows with one more among them, and the line of the table that it's on.
+fn put_among(rows: [Text], extra: Str, place: u8) -> (Text, Int) {
+  at = Int(place) % (rows.size + 1)
+  (rows[..at].join("") + extra + rows[at..].join(""), at + 2)
+}
+
+// These have 'total' in their other cells, or nearly have it in their names.
+const real_years: List<Text> = [
+  "1,5,\n",
+  "2,,total\n",
+  "Storm,7,Total loss\n",
+  "to tal,1,\n",
+  "Tota,2,\n",
+  "Sum,9,\n",
+]
+
+test "a year is refused just when its name has 'total' in it, wherever it stands" (
+  picks: [u8],
+  place: u8,
+  spelling: Spelling,
+) {
+  header = "year,loss,total\n"
+  rows = picks.map(pick => real_years[Int(pick) % real_years.size])
+  if not rows.is_empty() { expect years_mistake(header + rows.join("")) == "none" }
+
+  name = spelling.of(each("Total", "Grand total", "Subtotal", "2021/22 total", "Totals:"))
+  (text, line) = put_among(rows, "{name},{each("1100", "")},\n", place)
+  expect years_mistake(header + text)
+    .starts_with("line {line}: '{unicode.trim(name)}' looks like a row of totals.")
+}
+
 data Row { offer: Name, premium: u32, gap: u8, limit: u8, cap: u32?, place: u8 }
 
 test "each term is read into its own layer, whatever the order of rows and columns" (
