@@ -6,7 +6,6 @@
 - **What makes a year severe?** Where the chart shades who pays, it's the year's total losses, so every offer is shown on the same years. Where it compares offers, each offer's years are ranked by what they cost the client, since many small losses can cost the client more than one large one. So "cheaper at 1 in 100" compares each offer's own 1-in-100 cost, and those may come from different years.
 - **How rare a year can N years support?** Here it's 1 in N. The k-th worst year is 1 in N/k, and nothing is extrapolated.
 - **Should a row be refused if it only might have a comma in an amount?** `1,12,500` under `year,loss,note` is also a correct row for a loss of 12 with the note 500, and `A,P,12,500,100,1000` is also a correct layer with a premium of 12. Here both are read as they stand, so rule 6 can't catch them. Refusing them would refuse some correct tables.
-- **Should a row of totals be refused?** Here a year can have any name, so a spreadsheet's `Total` row is one more year, and the worst, with one huge loss. Like any year that isn't numbered, it also turns off the warning about skipped years. The alternative is to refuse, or warn of, a table that mixes numbered and named years.
 - **Are the years always equally likely?** Here they are, and a column such as `probability` or `weight` is ignored like any other, so a weighted table gives a wrong chart. The alternatives are to refuse those names, or to apply the weights.
 - **Does a limit or a cap of 0 mean nothing, or unlimited?** Some loss models write 0 for unlimited. Here the layer pays nothing, but it still counts as a layer, so what the client keeps below it is "deductibles" and not "uninsured". The alternative is to refuse it.
 - **Should years that tie share a rarity?** Here each has its own rank, so if 990 of 1,000 years have no losses, the ledger calls the last of those 1 in 90.9. And if the worst years tie, the legend shows whichever is listed last. The alternative is to give them all the rarity of the first.
@@ -18,12 +17,12 @@
 3. The rarity axis never goes beyond 1 in the number of years that I supplied.
 4. Every year that I supplied counts once, and a worse year is never shown as more ordinary than a milder one.
 5. An offer is marked as becoming cheaper than another exactly where it does, premiums included.
-6. A table with a mistake in it is refused, and never drawn as if it were right.
+6. A table with a mistake in it is refused, and never drawn as if it were right. That includes a year with `total` in its name, wherever it stands.
 
 ## Other rules
 - An amount, a year's total losses and an offer's total premiums can each be at most 10^15, so that cents fit in 64 bits. A negative amount or a fraction of a cent is refused.
 - Names of columns, years, offers and layers are compared without regard to case, to spaces around them, to the kind or number of spaces between their words, or to marks that can't be seen. A name with nothing to see is no name. A space in a column's name counts as an underscore.
-- A year whose name is a whole number is the same year however that's written, as in `1`, `01` and `1.0`. Any other name is a label, so `1.1` and `1.10` are two years.
+- A year whose name is a whole number is the same year however that's written, as in `1`, `01` and `1.0`. Any other name is a label, so `1.1` and `1.10` are two years. Numbered and named years may be mixed.
 - A year's rows, or an offer's, needn't be together. Rows of empty cells are skipped.
 - A column with no name has to be empty, in either table. That goes for an unnamed column of row numbers too.
 - A whole amount from 1 to 999 is refused if the next cell is `000`, or is a layer's term such as `050`, with or without cents, since that's probably one amount with a comma. Written with its cents, as in `12.00,000`, it's accepted.

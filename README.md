@@ -22,6 +22,8 @@ Both are CSV, with amounts such as `1250.50`, and no thousands marks. **The year
     1,480000.50
     2,
 
+A row of totals would be drawn as the worst year, so a year is refused if its name contains `total`, as `Grand Total`, `Subtotal` and `2021/22 total` do. Case and marks that can't be seen make no difference. Offers, layers and columns may have `total` in their names. **Other rows of totals, such as `Sum`, get through,** so remove them yourself.
+
 **The offers** have a row for each layer:
 
     offer,layer,premium,deductible,limit,yearly_cap

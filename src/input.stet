@@ -122,7 +122,14 @@ pub fn read_years(text: Str) -> List<Year> {
   var table = Table(text, ["year", "loss"]), years = Map<Text, Year>()
   while table.next() {
     name = table.name("year")
-    edit year = years.get_or_insert_by(names.year_key(name), () => Year(name))
+    key = names.year_key(name)
+    if key.contains("total") {
+      fail table.mistake(
+        "'{name}' looks like a row of totals. Remove the row, or rename it if it's a real year"
+      )
+    }
+
+    edit year = years.get_or_insert_by(key, () => Year(name))
     loss = table.optional_amount("loss") else continue
     year.add_loss(loss) catch _ {
       fail table.mistake("the losses of year '{name}' come to more than 10^15")
