@@ -116,6 +116,21 @@ test "a row of totals isn't drawn as a year" with scenarios {
   )
 }
 
+test "years with probabilities aren't drawn as equally likely" with scenarios {
+  advice =
+    "looks like a weight, but the years must be equally likely. If they are, remove the column"
+  expect_refused(
+    "year,loss,probability\n1,200,0.9\n2,5000,0.1\n",
+    one_layer,
+    "years: the column 'probability' {advice}",
+  )
+  expect_refused(
+    "Return Period,year,loss\n2,1,200\n2,2,5000\n",
+    one_layer,
+    "years: the column 'return_period' {advice}",
+  )
+}
+
 test "files that can't be used" with scenarios {
   with_tool(() => {
     expect run_command("gone offers") == refusal(2, "gone: no such file or folder")
