@@ -253,6 +253,35 @@ test "a year is refused just when its name has 'total' in it, wherever it stands
     .starts_with("line {line}: '{unicode.trim(name)}' looks like a row of totals.")
 }
 
+const weight_columns: [Str] = [
+  "probability",
+  "Exceedance probability (%)",
+  "weight",
+  "year_weights",
+  "frequency",
+  "AnnualFrequency",
+  "return period",
+  "return_period_years",
+  "rate",
+]
+
+const other_columns: [Str] = ["exchange_rate", "rate of tax", "Rates", "period", "return", "total"]
+
+test "a column is refused just when its name is a weight's, wherever it is and whatever it holds" (
+  spelling: Spelling,
+  turn: u8,
+) {
+  column = each(weight_columns + other_columns)
+  cell = each("0.5", "1", "", "often")
+  text = table_of([["year", "loss", "cause", spelling.of(column)], ["1", "200", "", cell]], turn)
+  if weight_columns.has(column) {
+    expect years_mistake(text)
+      .starts_with("the column '{column.lower_ascii().replace(" ", "_")}' looks like a weight")
+  } else {
+    expect read_years(text) == [year("1", [200])]
+  }
+}
+
 data Row { offer: Name, premium: u32, gap: u8, limit: u8, cap: u32?, place: u8 }
 
 test "each term is read into its own layer, whatever the order of rows and columns" (
