@@ -24,6 +24,8 @@ Both are CSV, with amounts such as `1250.50`, and no thousands marks. **The year
 
 A row of totals would be drawn as the worst year, so a year is refused if its name contains `total`, as `Grand Total`, `Subtotal` and `2021/22 total` do. Case and marks that can't be seen make no difference. Offers, layers and columns may have `total` in their names. **Other rows of totals, such as `Sum`, get through,** so remove them yourself.
 
+Weights aren't applied, so the years are refused if a column's name contains `probability`, `weight`, `frequency` or `return_period`, or is just `rate`, whatever the column holds. Names are compared in the same way, and a space counts as an underscore. **Other columns of weights, such as `Likelihood`, `Probabilities` or `annual_rate`, get through,** and are ignored as `exchange_rate` is.
+
 **The offers** have a row for each layer:
 
     offer,layer,premium,deductible,limit,yearly_cap

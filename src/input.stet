@@ -117,9 +117,23 @@ fn Table.amount(self, column: Str) -> Amount {
   @optional_amount(column) else fail @mistake("the {column} is empty, so write 0 if there's none")
 }
 
+const weight_words: [Str] = ["probability", "weight", "frequency", "return_period"]
+
+// Whether a column's name suggests that it makes some years likelier than others.
+fn is_weight(column: Str) -> Bool {
+  column == "rate" or weight_words.any(word => column.contains(word))
+}
+
 // Reads a row for each loss. A row with an empty loss only says that its year exists.
 pub fn read_years(text: Str) -> List<Year> {
   var table = Table(text, ["year", "loss"]), years = Map<Text, Year>()
+  if table.reader.names.first_where(column => is_weight(column)) is some(column) {
+    fail Mistake {
+      message: "the column '{column}' looks like a weight, but the years must be equally likely. "
+        + "If they are, remove the column",
+    }
+  }
+
   while table.next() {
     name = table.name("year")
     key = names.year_key(name)
