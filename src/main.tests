@@ -131,6 +131,17 @@ test "years with probabilities aren't drawn as equally likely" with scenarios {
   )
 }
 
+test "a 0 that meant unlimited isn't drawn as a layer that pays nothing" with scenarios {
+  years = "year,loss\n1,200\n2,5000\n"
+  advice = "would make the layer pay nothing. Leave the cell empty for unlimited"
+  expect_refused(years, "A,P,10,100,1000,0\n", "offers: line 2: the yearly_cap '0' {advice}")
+  expect_refused(
+    years,
+    one_layer + "A,X,5,1100,0.00,\n",
+    "offers: line 3: the limit '0.00' {advice}",
+  )
+}
+
 test "files that can't be used" with scenarios {
   with_tool(() => {
     expect run_command("gone offers") == refusal(2, "gone: no such file or folder")
