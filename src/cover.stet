@@ -185,6 +185,11 @@ pub fn Offer.split_year(self, year: Year) -> Shares {
     if layer.yearly_cap is some(cap) { result.paid[at] <= cap }
   }
 
+  // Nor is one shown paying nothing in a year with a loss that reaches its layer.
+  claim every at, layer in @layers {
+    if year.losses.any(loss => loss > layer.deductible) { result.paid[at] > 0 }
+  }
+
   // The client is never told that a cap ran out when none did.
   claim if result.kept.cap_spent > 0 {
     any at, layer in @layers { layer.yearly_cap == result.paid[at] }

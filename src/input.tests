@@ -310,6 +310,29 @@ test "each term is read into its own layer, whatever the order of rows and colum
   }
 }
 
+test "a limit or a cap of zero is refused, however it's written and wherever it stands" (
+  others: [Name],
+  place: u8,
+  turn: u8,
+) {
+  zero = each("0", "0.00", "-0", "+0", ".0", "0.", "00", "000", "000.00", "0.000", "0e5", " 0 ")
+  (column, terms) = each(
+    ("limit", [zero, ""]),
+    ("limit", [zero, "500"]),
+    ("yearly_cap", ["", zero]),
+    ("yearly_cap", ["500", zero]),
+  )
+
+  var cells: List<List<Text>> = [["offer", "layer", "premium", "deductible", "limit", "yearly_cap"]]
+  for at, offer in others { cells.push([offer.name, "L{at}", "0", "{at}", "1", "0.01"]) }
+  row = 1 + Int(place) % cells.size
+  cells.insert(row, ["a", "Zero", "10", "900", terms[0], terms[1]])
+
+  message = offers_mistake(table_of(cells, turn), header: "")
+  expect message.starts_with("line {row + 1}: ") and message.contains("the {column} '")
+  expect message.ends_with("Leave the cell empty for unlimited")
+}
+
 test "a comma in any term of a full row is refused, however many columns have no name" {
   var terms = ["10", "100", "1000", "1500"]
   terms[each(0..4)] = each("1,000", "12,500", "1,250.50", "1,234,567", "10,5")
