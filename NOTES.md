@@ -6,7 +6,6 @@
 - **What makes a year severe?** Where the chart shades who pays, it's the year's total losses, so every offer is shown on the same years. Where it compares offers, each offer's years are ranked by what they cost the client, since many small losses can cost the client more than one large one. So "cheaper at 1 in 100" compares each offer's own 1-in-100 cost, and those may come from different years.
 - **How rare a year can N years support?** Here it's 1 in N. The k-th worst year is 1 in N/k, and nothing is extrapolated.
 - **Should a row be refused if it only might have a comma in an amount?** `1,12,500` under `year,loss,note` is also a correct row for a loss of 12 with the note 500, and `A,P,12,500,100,1000` is also a correct layer with a premium of 12. Here both are read as they stand, so rule 6 can't catch them. Refusing them would refuse some correct tables.
-- **Does a limit or a cap of 0 mean nothing, or unlimited?** Some loss models write 0 for unlimited. Here the layer pays nothing, but it still counts as a layer, so what the client keeps below it is "deductibles" and not "uninsured". The alternative is to refuse it.
 - **Should years that tie share a rarity?** Here each has its own rank, so if 990 of 1,000 years have no losses, the ledger calls the last of those 1 in 90.9. And if the worst years tie, the legend shows whichever is listed last. The alternative is to give them all the rarity of the first.
 - **Should an amount with an exponent be refused?** Here `1e+05` is read, since some programs write exact amounts that way. But so is `1.23457E+11`, which a spreadsheet has probably rounded.
 
@@ -16,7 +15,7 @@
 3. The rarity axis never goes beyond 1 in the number of years that I supplied.
 4. Every year that I supplied counts once, and a worse year is never shown as more ordinary than a milder one.
 5. An offer is marked as becoming cheaper than another exactly where it does, premiums included.
-6. A table with a mistake in it is refused, and never drawn as if it were right. That includes a year with `total` in its name, and a column of the years that's named as a weight, wherever they stand.
+6. A table with a mistake in it is refused, and never drawn as if it were right. That includes a year with `total` in its name, a column of the years that's named as a weight, and a limit or a yearly cap of zero, wherever they stand.
 
 ## Other rules
 - An amount, a year's total losses and an offer's total premiums can each be at most 10^15, so that cents fit in 64 bits. A negative amount or a fraction of a cent is refused.
@@ -24,10 +23,10 @@
 - A year whose name is a whole number is the same year however that's written, as in `1`, `01` and `1.0`. Any other name is a label, so `1.1` and `1.10` are two years. Numbered and named years may be mixed.
 - A year's rows, or an offer's, needn't be together. Rows of empty cells are skipped.
 - A column with no name has to be empty, in either table. That goes for an unnamed column of row numbers too.
-- A whole amount from 1 to 999 is refused if the next cell is `000`, or is a layer's term such as `050`, with or without cents, since that's probably one amount with a comma. Written with its cents, as in `12.00,000`, it's accepted.
+- A whole amount from 1 to 999 is refused if the next cell is `000`, or is a layer's term such as `050`, with or without cents, since that's probably one amount with a comma. Written with its cents, as in `12.00,000`, it's accepted. If that next cell is a limit or a cap of zero, the message gives the advice for both mistakes.
 - An amount with one to three digits before its point and three after, such as `12.500`, is refused, since the point may mark thousands. `0.500` and `1250.500` are accepted.
 - The offers are refused if they have a named column that isn't known, since it may be a term that matters, or if an offer has two layers of one name.
-- The order of an offer's rows never decides whether it's refused. A layer with a limit of 0 pays nothing, and may stand at either end of another layer, but not inside it.
+- The order of an offer's rows never decides whether it's refused.
 - If the years are all numbered and a number is skipped, there's a warning, and only the listed years count.
 - Years with equal losses keep the order of the table, and each has its own rank. A rarity is written rounded down.
 - An offer also "becomes cheaper" where it pulls ahead after a tie. One that's cheaper from the mildest year on has no mark.

@@ -33,12 +33,12 @@ Weights aren't applied, so the years are refused if a column's name contains `pr
     Standard,Excess,42000,250000,750000,
     No insurance,,,,,
 
-A layer pays the part of each loss above its `deductible`, up to its `limit`, until it has paid its `yearly_cap` that year. So Primary covers 10,000 to 250,000 of each loss, and Excess covers 250,000 to 1,000,000. An empty limit or cap is unlimited. An offer's layers may leave gaps, which the client keeps, but they may not overlap. NOTES.md says how the open questions were decided.
+A layer pays the part of each loss above its `deductible`, up to its `limit`, until it has paid its `yearly_cap` that year. So Primary covers 10,000 to 250,000 of each loss, and Excess covers 250,000 to 1,000,000. An empty limit or cap is unlimited, and one of zero is refused. A premium, a deductible or a loss may be 0. An offer's layers may leave gaps, which the client keeps, but they may not overlap. NOTES.md says how the open questions were decided.
 
 ## How far to trust it
 **Proved,** for any years and offers once they've been read:
 - The client's and the layers' shares add up to each loss, and to each year, to the cent. None is negative.
-- A layer pays exactly its slice of each loss until its yearly cap is spent, and never more than the cap.
+- A layer pays exactly its slice of each loss until its yearly cap is spent, and never more than the cap. It pays something in any year with a loss above its deductible.
 - The client's share is divided exactly. "Uninsured" is what's above the highest layer, "cap spent" is what the layers would have paid but for their caps, and "deductibles" is the rest. A year has nothing under "cap spent" unless a layer has paid its whole cap.
 - Layers are refused as an offer just when two of them overlap or their premiums pass 10^15, whatever their order.
 - Ranking the years loses and repeats none, and puts them in order of their total losses. Grouping them into bars puts each in exactly one.

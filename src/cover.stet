@@ -2,14 +2,17 @@
 import ./money { Amount, Money }
 import ./years { Year }
 
+// The most that a layer pays, of one loss or in one year.
+pub type Ceiling = Amount where it > 0
+
 // A layer covers the slice of each loss that starts at its deductible and is as thick as its limit.
 // A limit or a cap of none is unlimited.
 pub data Layer {
   name: Text,
   premium: Amount,
   deductible: Amount,
-  limit: Amount?,
-  yearly_cap: Amount?,
+  limit: Ceiling?,
+  yearly_cap: Ceiling?,
 }
 
 // What a layer would pay of a loss if it had no yearly cap, in cents.
@@ -63,8 +66,7 @@ pub fn Offer.new(name: Str, layers: [Layer]) -> Offer {
   claim succeeds
     == (are_apart(layers) and layers.sum(layer => layer.premium.units) <= 100_000_000_000_000_000)
 
-  // A layer with a limit of 0 fits below another that has the same deductible.
-  stacked = layers.sorted_by(layer => (layer.deductible, layer.limit != 0))
+  stacked = layers.sorted_by(layer => layer.deductible)
   for at in 1..stacked.size {
     if not stacked[at - 1].is_below(stacked[at]) {
       fail Overlap { lower: stacked[at - 1].name, upper: stacked[at].name }
@@ -206,6 +208,9 @@ pub fn Offer.split_year(self, year: Year) -> Shares {
     invariant every at, layer in @layers {
       shares.paid[at].units == yearly_due(layer, year.losses[..done])
     }
+
+    invariant shares.kept.cap_spent.units
+      == @layers.sum(layer => over_cap(layer, year.losses[..done]))
 
     shares.add(@split_loss(loss, shares.paid))
   }

@@ -32,10 +32,10 @@ test "layers may touch, but not overlap" {
   ]) fails Overlap { lower: "Low", upper: "High" }
 }
 
-test "a layer with a limit of 0 may stand at either end of another, but not inside it" {
+test "the thinnest layer may stand at either end of another, but not inside it" {
   other = layer("Other", 10, 90)
-  expect Offer.new("A", [other, layer("Empty", each(10, 100), 0)]) succeeds
-  expect Offer.new("A", [other, layer("Empty", 50, 0)]) fails Overlap { .. }
+  expect Offer.new("A", [other, layer("Thin", each(9.99, 100), 0.01)]) succeeds
+  expect Offer.new("A", [other, layer("Thin", each(10, 50), 0.01)]) fails Overlap { .. }
 }
 
 test "a cap runs out partway through a year, and is whole again the next" {
@@ -47,7 +47,8 @@ test "a cap runs out partway through a year, and is whole again the next" {
 }
 
 type Small = Int where 0 <= it <= 30
-data Terms { gap: Small, limit: Small, cap: Small? }
+type Positive = Small where it > 0
+data Terms { gap: Small, limit: Positive, cap: Positive? }
 
 fn cents(count: Int) -> Amount { Money.units(count) }
 

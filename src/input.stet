@@ -1,7 +1,7 @@
 // Reads the table of years and the table of offers, which are both CSV.
 import csv
 import unicode
-import ./cover { Layer, Offer }
+import ./cover { Ceiling, Layer, Offer }
 import ./money { Amount, Money }
 import ./names
 import ./years { Year }
@@ -72,7 +72,12 @@ fn could_be_thousands(digits: Str) -> Bool {
 
 fn is_three_digits(text: Str) -> Bool { text.size == 3 and text.parse_digits(10) is not none }
 
-const term_columns: [Str] = ["premium", "deductible", "limit", "yearly_cap"]
+const ceiling_columns: [Str] = ["limit", "yearly_cap"]
+const term_columns: [Str] = ["premium", "deductible"] + ceiling_columns
+
+fn zero_ceiling_message(column: Str, cell: Str) -> Text {
+  "the {column} '{cell}' would make the layer pay nothing. Leave the cell empty for unlimited"
+}
 
 // A row that has a comma in an amount, and leaves off an empty last cell, has the right number of
 // cells. 12,500 could then be two real values, but hardly anyone writes a zero as 000, or a term
@@ -82,13 +87,18 @@ fn Table.refuse_split_thousands(self, column: Str) {
     else panic("the columns were checked when the table was opened")
   next = unicode.trim(@reader.row.get(at + 1) else return)
   group = next.cut('.').0
+  next_column = @reader.names[at + 1]
   is_padded_term =
-    group.starts_with("0") and is_three_digits(group) and term_columns.has(@reader.names[at + 1])
-  if group == "000" or is_padded_term {
-    fail @mistake(
-      "'{@cell(column)},{next}' looks like one amount in two columns. Write amounts without commas"
-    )
+    group.starts_with("0") and is_three_digits(group) and term_columns.has(next_column)
+  if group != "000" and not is_padded_term { return }
+
+  var message =
+    "'{@cell(column)},{next}' looks like one amount in two columns. Write amounts without commas"
+  if term_columns.has(column) and ceiling_columns.has(next_column) and read_amount(next) == 0 {
+    message.add(". If it's two amounts, {zero_ceiling_message(next_column, next)}")
   }
+
+  fail @mistake(message)
 }
 
 fn Table.optional_amount(self, column: Str) -> Amount? {
@@ -115,6 +125,13 @@ fn read_amount(cell: Str) -> Amount? { Amount.of(try Money.read(cell)) }
 
 fn Table.amount(self, column: Str) -> Amount {
   @optional_amount(column) else fail @mistake("the {column} is empty, so write 0 if there's none")
+}
+
+// Some loss models write 0 for unlimited.
+fn Table.ceiling(self, column: Str) -> Ceiling? {
+  amount = try @optional_amount(column)
+  ceiling = Ceiling.of(amount) else fail @mistake(zero_ceiling_message(column, @cell(column)))
+  ceiling
 }
 
 const weight_words: [Str] = ["probability", "weight", "frequency", "return_period"]
@@ -193,8 +210,8 @@ fn Table.layer(self) -> Layer {
     name: @name("layer"),
     premium: @amount("premium"),
     deductible: @amount("deductible"),
-    limit: @optional_amount("limit"),
-    yearly_cap: @optional_amount("yearly_cap"),
+    limit: @ceiling("limit"),
+    yearly_cap: @ceiling("yearly_cap"),
   }
 }
 

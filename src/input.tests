@@ -69,9 +69,9 @@ test "mistakes in the offers" {
 }
 
 test "the order of an offer's rows doesn't decide whether it's refused" {
-  empty = "A,P,10,100,0,\n"
+  thin = "A,P,10,99.99,0.01,\n"
   other = "A,X,10,100,{each("1000", "")},\n"
-  offers = read_offers(offers_header + each(empty + other, other + empty))
+  offers = read_offers(offers_header + each(thin + other, other + thin))
   expect offers[0].layers.map(layer => layer.name) == ["P", "X"]
 }
 
@@ -282,7 +282,9 @@ test "a column is refused just when its name is a weight's, wherever it is and w
   }
 }
 
-data Row { offer: Name, premium: u32, gap: u8, limit: u8, cap: u32?, place: u8 }
+type Limit = u8 where it > 0
+type Cap = u32 where it > 0
+data Row { offer: Name, premium: u32, gap: u8, limit: Limit, cap: Cap?, place: u8 }
 
 test "each term is read into its own layer, whatever the order of rows and columns" (
   rows: [Row],
@@ -333,6 +335,13 @@ test "a limit or a cap of zero is refused, however it's written and wherever it 
   expect message.ends_with("Leave the cell empty for unlimited")
 }
 
+test "a limit of 000 that may be an amount's thousands gets the advice for both" {
+  expect offers_mistake("A,P,10,100,000,\n")
+    == "line 2: '100,000' looks like one amount in two columns. Write amounts without commas. "
+      + "If it's two amounts, the limit '000' would make the layer pay nothing. "
+      + "Leave the cell empty for unlimited"
+}
+
 test "a comma in any term of a full row is refused, however many columns have no name" {
   var terms = ["10", "100", "1000", "1500"]
   terms[each(0..4)] = each("1,000", "12,500", "1,250.50", "1,234,567", "10,5")
@@ -367,8 +376,10 @@ test "an amount that can only mean one thing is read" (count: u32) {
   if not (1 <= amount < 1000) { forms.push("{text}0") }
   for form in forms {
     expect read_years("year,loss\n1,{form}\n") == [year("1", [amount])]
-    expect read_offers(offers_header + "A,P,{form},{form},{form},{form}\n")[0].layers
-      == [layer("P", amount, amount, amount, amount)]
+    ceiling = Ceiling.of(amount)
+    most = if ceiling is none { "" } else { form }
+    expect read_offers(offers_header + "A,P,{form},{form},{most},{most}\n")[0].layers
+      == [layer("P", amount, ceiling, ceiling, amount)]
   }
 }
 

@@ -142,6 +142,39 @@ test "a 0 that meant unlimited isn't drawn as a layer that pays nothing" with sc
   )
 }
 
+test "other columns, other totals, other zeros and mixed years are still read" with scenarios {
+  with_tool(() => {
+    write_file(
+      "years",
+      """
+        year,loss,exchange_rate,total_paid
+        1,0,1.1,0
+        Storm,900,1.2,900
+        2,200,1.1,200
+        Storm,300,1.2,300
+        """,
+    )
+    write_file("offers", offers_header + "Total Cover,Total,0,0,500,700\n")
+    stdout = """
+      year,one_in,losses,offer,cost_with_premiums,payer,part,pays
+      1,1.00,0.00,Total Cover,0.00,client,deductibles,0.00
+      1,1.00,0.00,Total Cover,0.00,client,cap spent,0.00
+      1,1.00,0.00,Total Cover,0.00,client,uninsured,0.00
+      1,1.00,0.00,Total Cover,0.00,insurer,Total,0.00
+      2,1.50,200.00,Total Cover,0.00,client,deductibles,0.00
+      2,1.50,200.00,Total Cover,0.00,client,cap spent,0.00
+      2,1.50,200.00,Total Cover,0.00,client,uninsured,0.00
+      2,1.50,200.00,Total Cover,0.00,insurer,Total,200.00
+      Storm,3.00,1200.00,Total Cover,500.00,client,deductibles,0.00
+      Storm,3.00,1200.00,Total Cover,500.00,client,cap spent,100.00
+      Storm,3.00,1200.00,Total Cover,500.00,client,uninsured,400.00
+      Storm,3.00,1200.00,Total Cover,500.00,insurer,Total,700.00
+
+      """
+    expect run_command("years offers --csv") == CommandResult { stdout }
+  })
+}
+
 test "files that can't be used" with scenarios {
   with_tool(() => {
     expect run_command("gone offers") == refusal(2, "gone: no such file or folder")

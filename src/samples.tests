@@ -1,5 +1,5 @@
 // Short ways for tests to make years and layers.
-import ./cover { Layer }
+import ./cover { Ceiling, Layer }
 import ./money { Amount }
 import ./years { Year }
 
@@ -12,8 +12,8 @@ pub fn year(name: Str, losses: [Amount]) -> Year {
 pub fn layer(
   name: Str,
   deductible: Amount,
-  limit: Amount?,
-  yearly_cap: Amount? = none,
+  limit: Ceiling?,
+  yearly_cap: Ceiling? = none,
   premium: Amount = 0,
 ) -> Layer {
   Layer { name, premium, deductible, limit, yearly_cap }

@@ -26,7 +26,8 @@ pub fn Case.costs(self, offer: Offer) -> List<Int> {
 
 // The amounts are small, so that ties, zeros and spent caps are common.
 pub type Small = Int where 0 <= it <= 40
-pub data Terms { premium: Small, gap: Small, limit: Small, cap: Small? }
+pub type Positive = Small where it > 0
+pub data Terms { premium: Small, gap: Small, limit: Positive, cap: Positive? }
 
 pub data Sketch { years: List<List<u8>>, offers: List<List<Terms>> }
   where 1 <= years.size <= 60 and 1 <= offers.size <= 4

@@ -4,8 +4,9 @@ import /src/samples { layer, year }
 
 // Reaches from a cent to trillions, while a year's total stays within what can be held.
 type Cents = Int where 0 <= it <= 1_000_000_000_000_000
+type Positive = Cents where it > 0
 
-data Terms { premium: Cents, deductible: Cents, limit: Cents?, cap: Cents? }
+data Terms { premium: Cents, deductible: Cents, limit: Positive?, cap: Positive? }
 
 fn amount(cents: Cents) -> money.Amount { Money.units(cents) }
 
