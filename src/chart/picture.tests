@@ -1,9 +1,11 @@
 // Checks that what a client would read from the finished picture is true.
 import /src/cover { Offer }
 import /src/money { Money, exact }
+import /src/samples { layer, year }
 import /src/years { Year }
 import ./cases { Case, Standing, Sketch, any_market, contest, market, seesaw }
 import ./reading { Panel, Plot, Shape, is_near, number_in, page_height, rounding }
+import ./screen { Screen, walk }
 
 // The knee that NOTES.md's rule gives the cost scale, if that should be compressed.
 fn knee_of(case: Case) -> F64? {
@@ -46,6 +48,11 @@ fn find_text(panel: Panel, text: Str, from: Int = 0) -> Int {
   from + (panel.shapes[from..].find_where(shape => shape.text == text) else panic("no '{text}'"))
 }
 
+// The legend has a sample of an offer's line just before its name.
+fn color_of(panel: Panel, offer: Offer) -> Str {
+  panel.shapes[find_text(panel, offer.name) - 1].get("stroke")
+}
+
 fn check_costs(case: Case) {
   panel = case.panels()[0]
   plot = panel.plot(knee_of(case))
@@ -56,9 +63,8 @@ fn check_costs(case: Case) {
     costs = case.costs(offer)
     highest = costs[costs.size - 1]
 
-    // The legend has a sample of the offer's line just before its name.
     named_at = find_text(panel, offer.name)
-    color = panel.shapes[named_at - 1].get("stroke")
+    color = color_of(panel, offer)
     [line, dot, _sample] = panel.shapes.filter(shape => shape.get("stroke") == color)
       else panic("{offer.name} should have a color of its own")
     check_cost_line(line.points(), costs, plot)
@@ -79,6 +85,32 @@ test "each line and its legend give an offer's cost, premiums included" {
 }
 
 test "the lines are right for any small tables" (sketch: Sketch) { check_costs(sketch.case()) }
+
+fn line_of(panel: Panel, offer: Offer) -> Shape {
+  panel.shapes.first_where(shape => shape.get("stroke") == color_of(panel, offer))
+    else panic("{offer.name} should have a line")
+}
+
+// Offers that differ only in their premiums.
+fn quotes(premiums: [money.Amount]) -> Case {
+  Case {
+    years: [year("1", []), year("2", [200]), year("3", [900]), year("4", [5000])],
+    offers: List.filled_by(premiums.size, at => {
+      Offer("O{at}", [layer("P", 100, 1000, premium: premiums[at])])
+    }),
+  }
+}
+
+test "offers with the same terms all have their colors in the plot" {
+  case = quotes(each([200, 400, 600, 10, 800, 10], [10, 10, 10, 10, 10, 10]))
+  panel = case.panels()[0]
+  screen = Screen(panel.shapes)
+  expect case.offers.filter_map(offer => {
+    color = color_of(panel, offer)
+    is_seen = walk(line_of(panel, offer)).any(((x, y)) => screen.shows(color, x, y))
+    if is_seen { none } else { some(offer.name) }
+  }) == []
+}
 
 // Where the ring for a crossover belongs, and what a sentence about it says. `leads` counts the
 // turns that the two offers have had at being the cheaper, and a tie doesn't end a turn.
