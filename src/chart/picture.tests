@@ -3,9 +3,9 @@ import /src/cover { Offer }
 import /src/money { Money, exact }
 import /src/samples { layer, year }
 import /src/years { Year }
-import ./cases { Case, Standing, Sketch, any_market, contest, market, seesaw }
+import ./cases { Case, Losses, Standing, Sketch, any_market, contest, market, seesaw }
 import ./reading { Panel, Plot, Shape, is_near, number_in, page_height, rounding }
-import ./screen { Screen, walk }
+import ./screen { Screen, stride, walk }
 
 // The knee that NOTES.md's rule gives the cost scale, if that should be compressed.
 fn knee_of(case: Case) -> F64? {
@@ -110,6 +110,101 @@ test "offers with the same terms all have their colors in the plot" {
     is_seen = walk(line_of(panel, offer)).any(((x, y)) => screen.shows(color, x, y))
     if is_seen { none } else { some(offer.name) }
   }) == []
+}
+
+// A color needs some room to be seen, and a reader shouldn't have to look far for it.
+const length_for_each_color = 3.0
+const longest_unseen = 40.0
+
+data Place { x: F64, y: F64, is_shared: Bool, is_seen: Bool }
+
+// Follows each offer's line, and looks for its color wherever another's lies on any of its width.
+fn check_no_line_is_hidden(case: Case) {
+  panel = case.panels()[0]
+  screen = Screen(panel.shapes)
+  for offer in case.offers {
+    color = color_of(panel, offer)
+    line = line_of(panel, offer)
+    others = Screen(
+      case.offers.filter(other => other.name != offer.name).map(other => line_of(panel, other))
+    )
+
+    // Lines only go right and up, so a diagonal always crosses them.
+    edge = line.number("stroke-width") / 2.0 - 0.5
+    across = [0.0, -edge, edge]
+    places = walk(line).map(((x, y)) => {
+      is_shared = across.any(by => others.color_at(x + by, y + by) is not none)
+      Place { x, y, is_shared, is_seen: across.any(by => screen.shows(color, x + by, y + by)) }
+    })
+
+    for stretch in places.chunks_by(place => place.is_shared) {
+      if not stretch[0].is_shared { continue }
+      has_room = stride * F64(stretch.size) >= length_for_each_color * F64(case.offers.size)
+      expect stretch.split_where(place => place.is_seen).filter_map(unseen => {
+        is_lost =
+          stride * F64(unseen.size) > longest_unseen or (has_room and unseen.size == stretch.size)
+        if is_lost { some((offer.name, unseen[0], unseen[unseen.size - 1])) } else { none }
+      }) == []
+    }
+  }
+}
+
+type OfferCount = Int where 2 <= it <= 6
+type Nudge = Int where 0 <= it <= 6
+
+test "no line is hidden among up to six that are the same or a few pixels apart" (
+  nudges: [Nudge; 6],
+  count: OfferCount,
+) {
+  // A pixel is about $17.
+  check_no_line_is_hidden(quotes(nudges[..count].map(nudge => Money.units(1200 * nudge))))
+}
+
+// The case with these of its offers, in this order, and each repeat under a name of its own.
+fn with_repeats(case: Case, picks: [u8]) -> Case {
+  offers = List.filled_by(picks.size, at => {
+    Offer("O{at}", case.offers[Int(picks[at]) % case.offers.size].layers)
+  })
+
+  Case { years: case.years, offers }
+}
+
+test "no line is hidden for any small tables, whichever offers are alike" (
+  sketch: Sketch,
+  picks: [u8; 6],
+  count: OfferCount,
+) {
+  case = with_repeats(sketch.case(), picks[..count])
+  check_no_line_is_hidden(case)
+  check_costs(case)
+}
+
+test "no line is hidden where the steps are many and small" {
+  case = with_repeats(market(each(1, 51, 2000), each(Losses.all)), [3, 1, 0, 2, 1, 2])
+  check_no_line_is_hidden(case)
+  check_costs(case)
+}
+
+test "no line is hidden by a run of rings" { check_no_line_is_hidden(seesaw(300)) }
+
+test "two lines are both seen where they share only a few pixels of a step" {
+  // One line steps up from $0 to $100, and the other from its premium. A dollar is 0.75 pixels.
+  premium = Money.units(each(8000, 9000, 9200))
+  case = Case {
+    years: List.filled_by(4, at => year("Y{at}", List.filled(at, money.Amount(100)))),
+    offers: [Offer("None", []), Offer("Same", [layer("P", 100, 1, none, premium)])],
+  }
+
+  panel = case.panels()[0]
+  plot = panel.plot()
+  screen = Screen(panel.shapes)
+  for offer in case.offers {
+    expect walk(line_of(panel, offer)).any(((x, y)) => {
+      is_near(x, plot.x_of_year(1))
+        and plot.y_of(10_000.0) <= y <= plot.y_of(F64(premium.units))
+        and screen.shows(color_of(panel, offer), x, y)
+    })
+  }
 }
 
 // Where the ring for a crossover belongs, and what a sentence about it says. `leads` counts the
