@@ -16,6 +16,7 @@
 4. Every year that I supplied counts once, and a worse year is never shown as more ordinary than a milder one.
 5. An offer is marked as becoming cheaper than another exactly where it does, premiums included.
 6. A table with a mistake in it is refused, and never drawn as if it were right. That includes a year with `total` in its name, a column of the years that's named as a weight, and a limit or a yearly cap of zero, wherever they stand.
+7. With up to six offers, no offer's line is hidden by the others, and each stands at its true costs.
 
 ## Other rules
 - An amount, a year's total losses and an offer's total premiums can each be at most 10^15, so that cents fit in 64 bits. A negative amount or a fraction of a cent is refused.
@@ -31,6 +32,7 @@
 - Years with equal losses keep the order of the table, and each has its own rank. A rarity is written rounded down.
 - An offer also "becomes cheaper" where it pulls ahead after a tie. One that's cheaper from the mildest year on has no mark.
 - Crossovers of the same two offers that follow each other within a flag's width share one flag, whose sentence describes the last. It says that the lead changes only if both offers lead in turn, and otherwise how often the one pulls ahead.
+- All cost lines are equally wide. Where they touch, they take turns on top, for 6 pixels each, or 3 where the stretch is short. Those turns are drawn over any ring or dot there.
 - With more than 50 years, a bar is the average of neighboring years, apart from the nine worst. The stretch that rests on ten years or fewer has a gray ground.
 - Who pays is drawn on an even scale, the same for every offer. The cost scale is compressed, and says so, when the highest cost is over eight times the lowest median cost above zero.
 - In the ledger, a name that a spreadsheet would run as a formula gets a ' before it.

@@ -5,6 +5,8 @@
 - **each offer's cost to the client,** premiums included, against rarity, with a mark wherever one offer becomes cheaper than another
 - **who pays under each offer,** shaded by each layer and by what the client keeps: its deductibles, what fell to it once a cap was spent, and what no layer reaches.
 
+Where offers cost the same, or nearly, their line alternates between their colors. So **with up to six offers,** no line hides another, though a shared stretch needs about 3 pixels for each color. From the seventh offer on, the colors repeat, in dashed lines, and may not be told apart.
+
 ## Running it
 Build it with `stet release -o out/whopays`, and try it on the example, which has 500 made-up years and three offers:
 
@@ -54,5 +56,6 @@ The proofs start after the tables have been read, and stop at the figures. They 
 **Only tested:**
 - **Reading the tables,** and refusing their other mistakes. Generated tables are read back with their rows and columns in different orders, and their names spelled in different ways. A comma in an amount that leaves a correct row, as in `1,12,500` under `year,loss,note`, isn't caught (see NOTES.md).
 - **The picture.** src/chart/picture.tests reads the finished SVG by its own labels and legends, for generated tables and for samples of up to 2,000 years. It measures every cost line, ring, flag and shaded band against the proved shares, to a hundredth of a pixel, except that a step or a ring may be merged with one about a pixel to its side. It also checks the legends and the sentences. Latin, Greek and Cyrillic names are tested to fit the page in Arial's widths. Other scripts and typefaces aren't.
+- **That no line is hidden.** For up to six generated offers that are alike or close, the tests work out which color ends up on top. They find each offer's in every shared stretch with 3 pixels for each offer, and at least every 40 pixels along it.
 - **The ledger.** A script compares every figure in the built program's ledger with a separate model's, for up to 10,000 years. It checks the chart's sentences and worst bars for up to 250,000.
 - **The rest:** the order of years that tie, the warning about skipped years, the exit codes and saving the output.

@@ -110,3 +110,19 @@ pub fn contest(standings: [Standing]) -> Case {
 
   Case { years, offers: [Offer("None", []), Offer("Policy", [layer("Only", 0, 1, none, 2)])] }
 }
+
+// Six offers on nearly the same terms, whose lines keep meeting and parting.
+pub fn close_quotes(seed: u64) -> Case {
+  var rng = random.new(seed)
+  years = List.filled_by(2 + rng.below(120), at => {
+    year("Y{at}", List.filled_by(rng.below(4), _ => dollars(rng.below(150))))
+  })
+
+  offers = List.filled_by(6, at => {
+    (deductible, limit) = (dollars(30 + 5 * rng.below(3)), dollars(50 + 10 * rng.below(3)))
+    cap = dollars(100 + 20 * rng.below(3))
+    Offer("O{at}", [layer("Only", deductible, limit, cap, dollars(40 + 2 * rng.below(4)))])
+  })
+
+  Case { years, offers }
+}

@@ -7,16 +7,17 @@ import ./axes {
 }
 import ./canvas { Area, Canvas, Pen, Point }
 import ./marks { Marks }
+import ./turns { take_turns }
 
 // None of these is close to a color that shades a payer.
 const colors: [Str] = ["#7b3fb5", "#12906b", "#30363d", "#d6409f", "#8f8416", "#1aa7c0"]
 const dash_patterns: [Str] = ["none", "8 4", "2 3", "10 3 2 3"]
+const line_width = 2.8
 
-// Offers that cost the same share a line, so the earlier ones are wider, to show at its sides.
 fn pen_of(offer_index: Int) -> Pen {
   Pen {
     color: colors[offer_index % colors.size],
-    width: max(3.2 - 0.5 * F64(offer_index), 1.7),
+    width: line_width,
     dashes: dash_patterns[offer_index / colors.size % dash_patterns.size],
   }
 }
@@ -62,8 +63,8 @@ pub fn draw(edit canvas: Canvas, top: F64, comparison: Comparison, currency: Str
   plot = plot_area(note_end + 16.0 + marks.height(), 300.0)
   axes.draw_rarity_grid(edit canvas, plot, year_count)
   scale.draw(edit canvas, plot, currency)
-  for at, outcome in comparison.outcomes {
-    points = staircase(outcome.costs, plot, scale)
+  lines = comparison.outcomes.map(outcome => staircase(outcome.costs, plot, scale))
+  for at, points in lines {
     canvas.line(points, pen_of(at))
     canvas.circle(points[points.size - 1], 3.5, pen_of(at).color, pen_of(at))
   }
@@ -75,6 +76,10 @@ pub fn draw(edit canvas: Canvas, top: F64, comparison: Comparison, currency: Str
     year_count,
     "How often a year costs this much or more",
   )
+
+  // These come last, since the dots, the rings and the axis can cover a shared stretch too.
+  for turn in take_turns(lines, line_width) { canvas.line(turn.points, pen_of(turn.line)) }
+
   legend_end = draw_legend(edit canvas, plot.top - 6.0, comparison.outcomes, currency)
   marks.explain(edit canvas, max(axis_end, legend_end) + 12.0, comparison, currency)
 }

@@ -3,7 +3,7 @@ import /src/cover { Offer }
 import /src/money { Money, exact }
 import /src/samples { layer, year }
 import /src/years { Year }
-import ./cases { Case, Losses, Standing, Sketch, any_market, contest, market, seesaw }
+import ./cases { Case, Losses, Standing, Sketch, any_market, close_quotes, contest, market, seesaw }
 import ./reading { Panel, Plot, Shape, is_near, number_in, page_height, rounding }
 import ./screen { Screen, stride, walk }
 
@@ -43,6 +43,13 @@ fn check_cost_line(line: [(F64, F64)], costs: [Int], plot: Plot) {
   }
 }
 
+// Whether the line passes through the point, allowing for the rounding of both.
+fn is_on(line: [(F64, F64)], point: (F64, F64)) -> Bool {
+  (x, y) = point
+  line[0].0 <= x <= line[line.size - 1].0
+    and y_along(line, x + rounding) - rounding <= y <= y_along(line, x - rounding) + rounding
+}
+
 // The first text that says this, at or after the position `from` among a panel's shapes.
 fn find_text(panel: Panel, text: Str, from: Int = 0) -> Int {
   from + (panel.shapes[from..].find_where(shape => shape.text == text) else panic("no '{text}'"))
@@ -65,10 +72,17 @@ fn check_costs(case: Case) {
 
     named_at = find_text(panel, offer.name)
     color = color_of(panel, offer)
-    [line, dot, _sample] = panel.shapes.filter(shape => shape.get("stroke") == color)
-      else panic("{offer.name} should have a color of its own")
+    drawn = panel.shapes.filter(shape => shape.get("stroke") == color)
+    [line, dot, .., _sample] = drawn else panic("{offer.name} should have a line and a dot")
     check_cost_line(line.points(), costs, plot)
     expect dot.number("cx") == plot.right and is_near(dot.number("cy"), plot.y_of(F64(highest)))
+
+    // Whatever else has the color is a piece of the same line.
+    expect case.offers.count(other => color_of(panel, other) == color) == 1
+    corners = line.points()
+    for piece in drawn[2..drawn.size - 1] {
+      expect (piece.points() + walk(piece)).all(point => is_on(corners, point))
+    }
 
     for (label, cents) in [
       ("Premiums", offer.layers.sum(layer => layer.premium.units)),
@@ -156,8 +170,13 @@ test "no line is hidden among up to six that are the same or a few pixels apart"
   nudges: [Nudge; 6],
   count: OfferCount,
 ) {
-  // A pixel is about $17.
-  check_no_line_is_hidden(quotes(nudges[..count].map(nudge => Money.units(1200 * nudge))))
+  // A pixel is from about $1.30 at the foot of these lines to $50 at the top.
+  cents = each(150, 1200)
+  check_no_line_is_hidden(quotes(nudges[..count].map(nudge => Money.units(cents * nudge))))
+}
+
+test "no line is hidden at a corner where another parts from the rest" {
+  check_no_line_is_hidden(quotes([72, 72, 60, 72, 72, 72]))
 }
 
 // The case with these of its offers, in this order, and each repeat under a name of its own.
@@ -183,6 +202,18 @@ test "no line is hidden where the steps are many and small" {
   case = with_repeats(market(each(1, 51, 2000), each(Losses.all)), [3, 1, 0, 2, 1, 2])
   check_no_line_is_hidden(case)
   check_costs(case)
+}
+
+test "no line is hidden among six that keep meeting and parting" (seed: u64) {
+  check_no_line_is_hidden(close_quotes(seed))
+}
+
+test "no line is hidden where its shortest turn comes just before a corner" {
+  check_no_line_is_hidden(close_quotes(4_294_967_300))
+}
+
+test "no line is hidden on a short step of six that were side by side" {
+  check_no_line_is_hidden(close_quotes(7_200_467_163_024_137_744))
 }
 
 test "no line is hidden by a run of rings" { check_no_line_is_hidden(seesaw(300)) }

@@ -1,0 +1,103 @@
+// Where lines run together, they take turns to be on top, so that each one's color is seen and none
+// has to move. Making the lower lines wider wouldn't do, since a line can be covered from both
+// sides.
+import ./canvas { Point }
+
+// A short piece of one of the lines, to be drawn again over the rest.
+pub data Turn { line: Int, points: List<Point> }
+
+// How far along its line a point is. Lines only go right and up, so this always grows, and it's
+// about the same for all the lines that pass one place, whichever way they came.
+fn progress(point: Point) -> F64 { point.x - point.y }
+
+// Progress is counted in steps of this many pixels. At a corner, the next turn covers half a line's
+// width of the one before, and a single step still has to leave enough to see.
+const step_length = 3.0
+const most_steps_in_turn = 2
+
+fn step_at(point: Point) -> Int {
+  (progress(point) / step_length).floor().to_int() else panic("a point is on the page")
+}
+
+// Returns none if the line starts after this much progress, or ends before it.
+fn point_at(line: [Point], wanted: F64) -> Point? {
+  next = line.partition_point(point => progress(point) <= wanted)
+  (from, to) = (try line.get(next - 1), try line.get(next))
+  part = (wanted - progress(from)) / (progress(to) - progress(from))
+  Point { x: from.x + part * (to.x - from.x), y: from.y + part * (to.y - from.y) }
+}
+
+// The part of a line from one step up to another, which has to reach into those steps.
+fn piece_of(line: [Point], from_step: Int, to_step: Int) -> List<Point> {
+  (from, to) = (F64(from_step) * step_length, F64(to_step) * step_length)
+  var points = List<Point>()
+  if point_at(line, from) is some(start) { points.push(start) }
+  points.append(line.filter(point => from < progress(point) <= to))
+  if point_at(line, to) is some(end) { points.push(end) }
+  points.dedup()
+  points
+}
+
+// Lines that touch, in their own order. `stacked` counts those that are within half a pixel of the
+// one before, so that a new stretch starts where lines that were side by side merge.
+data Group { lines: List<Int> = [], stacked: Int = 0 }
+
+// The groups of two or more lines in the middle of this step.
+fn groups_at(lines: [List<Point>], step: Int, width: F64) -> List<Group> {
+  var places = List<(F64, Int)>()
+  for at, line in lines {
+    if point_at(line, (F64(step) + 0.5) * step_length) is some(point) { places.push((point.x, at)) }
+  }
+
+  var groups = List<Group>(), last_x = F64.min_value()
+  for (x, line) in places.sorted_by(place => place.0) {
+    if x - last_x >= width { groups.push(Group {}) }
+    edit group = groups[groups.size - 1]
+    group.lines.push(line)
+    if x - last_x < 0.5 { group.stacked += 1 }
+    last_x = x
+  }
+
+  for edit group in groups { group.lines.sort() }
+  groups.filter(group => group.lines.size > 1)
+}
+
+// A group stays the same from one step up to another.
+data Stretch { lines: List<Int>, from: Int, to: Int }
+
+// The stretches are in the order in which they start.
+fn shared_stretches(lines: [List<Point>], width: F64) -> List<Stretch> {
+  first = lines.map(line => step_at(line[0])).min() else return []
+  last = lines.map(line => step_at(line[line.size - 1])).max() else return []
+  var stretches = List<Stretch>(), latest_of_group = Map<Group, Int>()
+  for step in first..=last {
+    for group in groups_at(lines, step, width) {
+      if latest_of_group.get(group) is some(at) and stretches[at].to == step {
+        stretches[at].to += 1
+      } else {
+        latest_of_group[group] = stretches.size
+        stretches.push(Stretch { lines: group.lines, from: step, to: step + 1 })
+      }
+    }
+  }
+
+  stretches
+}
+
+// Shares out each stretch among its lines, which are all this wide. A short stretch has shorter
+// turns. It may still be too short for them all, so the line that has waited longest goes next.
+pub fn take_turns(lines: [List<Point>], width: F64) -> List<Turn> {
+  var turns = List<Turn>(), last_turns = List.filled(lines.size, Int.min_value())
+  for stretch in shared_stretches(lines, width) {
+    steps = stretch.to - stretch.from
+    count = max(steps.ceil_div(most_steps_in_turn), min(steps, stretch.lines.size))
+    for at in 0..count {
+      (from, to) = (stretch.from + steps * at / count, stretch.from + steps * (at + 1) / count)
+      line = stretch.lines.min_by(line => last_turns[line]) else panic("a stretch has lines")
+      last_turns[line] = from
+      turns.push(Turn { line, points: piece_of(lines[line], from, to) })
+    }
+  }
+
+  turns
+}
