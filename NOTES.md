@@ -1,13 +1,7 @@
 # Notes
 
 ## Open questions
-- **Does a higher layer drop down when the one below has spent its yearly cap?** Some policies do. Here none does, and the client keeps that slice, so the chart never shows cover that an offer may not give.
-- **Is a deductible for each loss, or for the year?** Here it's for each loss, as the limit is. Only the cap is yearly. A layer's deductible counts from zero, and its limit comes on top of that.
-- **What makes a year severe?** Where the chart shades who pays, it's the year's total losses, so every offer is shown on the same years. Where it compares offers, each offer's years are ranked by what they cost the client, since many small losses can cost the client more than one large one. So "cheaper at 1 in 100" compares each offer's own 1-in-100 cost, and those may come from different years.
-- **How rare a year can N years support?** Here it's 1 in N. The k-th worst year is 1 in N/k, and nothing is extrapolated.
-- **Should a row be refused if it only might have a comma in an amount?** `1,12,500` under `year,loss,note` is also a correct row for a loss of 12 with the note 500, and `A,P,12,500,100,1000` is also a correct layer with a premium of 12. Here both are read as they stand, so rule 6 can't catch them. Refusing them would refuse some correct tables.
-- **Should years that tie share a rarity?** Here each has its own rank, so if 990 of 1,000 years have no losses, the ledger calls the last of those 1 in 90.9. And if the worst years tie, the legend shows whichever is listed last. The alternative is to give them all the rarity of the first.
-- **Should an amount with an exponent be refused?** Here `1e+05` is read, since some programs write exact amounts that way. But so is `1.23457E+11`, which a spreadsheet has probably rounded.
+None.
 
 ## Rules that must always hold
 1. What I keep and what the insurers pay add up to every loss, to the cent, and nobody's share is negative.
@@ -19,6 +13,11 @@
 7. With up to six offers, no offer's line is hidden by the others, and each stands at its true costs.
 
 ## Other rules
+- No layer drops down. When a layer has spent its yearly cap, the client keeps its slice.
+- A deductible is for each loss, as the limit is, and only the cap is yearly. A layer's deductible counts from zero, and its limit comes on top of that.
+- Who pays is ranked by each year's total losses, so every offer is shown on the same years. Each offer's cost is ranked by that cost, so two offers' 1-in-100 costs may come from different years.
+- N years support 1 in N. The k-th worst year is 1 in N/k, and nothing is extrapolated.
+- A row that only might have a comma in an amount, and an amount with an exponent, are read as they stand, so rule 6 doesn't catch them. README.md has examples.
 - An amount, a year's total losses and an offer's total premiums can each be at most 10^15, so that cents fit in 64 bits. A negative amount or a fraction of a cent is refused.
 - Names of columns, years, offers and layers are compared without regard to case, to spaces around them, to the kind or number of spaces between their words, or to marks that can't be seen. A name with nothing to see is no name. A space in a column's name counts as an underscore.
 - A year whose name is a whole number is the same year however that's written, as in `1`, `01` and `1.0`. Any other name is a label, so `1.1` and `1.10` are two years. Numbered and named years may be mixed.
@@ -29,7 +28,7 @@
 - The offers are refused if they have a named column that isn't known, since it may be a term that matters, or if an offer has two layers of one name.
 - The order of an offer's rows never decides whether it's refused.
 - If the years are all numbered and a number is skipped, there's a warning, and only the listed years count.
-- Years with equal losses keep the order of the table, and each has its own rank. A rarity is written rounded down.
+- Years that tie each have their own rank, in the order of the table. So if the worst years tie, the legend shows the one that's listed last. A rarity is written rounded down.
 - An offer also "becomes cheaper" where it pulls ahead after a tie. One that's cheaper from the mildest year on has no mark.
 - Crossovers of the same two offers that follow each other within a flag's width share one flag, whose sentence describes the last. It says that the lead changes only if both offers lead in turn, and otherwise how often the one pulls ahead.
 - All cost lines are equally wide. Where they touch, they take turns on top, for 6 pixels each, or 3 where the stretch is short. Those turns are drawn over any ring or dot there.

@@ -35,7 +35,11 @@ Weights aren't applied, so the years are refused if a column's name contains `pr
     Standard,Excess,42000,250000,750000,
     No insurance,,,,,
 
-A layer pays the part of each loss above its `deductible`, up to its `limit`, until it has paid its `yearly_cap` that year. So Primary covers 10,000 to 250,000 of each loss, and Excess covers 250,000 to 1,000,000. An empty limit or cap is unlimited, and one of zero is refused. A premium, a deductible or a loss may be 0. An offer's layers may leave gaps, which the client keeps, but they may not overlap. NOTES.md says how the open questions were decided.
+A layer pays the part of each loss above its `deductible`, up to its `limit`, until it has paid its `yearly_cap` that year. So Primary covers 10,000 to 250,000 of each loss, and Excess covers 250,000 to 1,000,000. An empty limit or cap is unlimited, and one of zero is refused. A premium, a deductible or a loss may be 0. An offer's layers may leave gaps, which the client keeps, but they may not overlap. NOTES.md has the other rules.
+
+**Two slips in amounts get through,** in either table, since the row may be correct as it stands:
+- A comma that leaves the right number of cells. `1,12,500` under `year,loss,note` is a loss of 12 with the note 500, and `A,P,12,500,100,1000` is a layer with a premium of 12.
+- An exponent. `1e+05` is 100000, and `1.23457E+11` is taken as exact, though a spreadsheet has probably rounded it.
 
 ## How far to trust it
 **Proved,** for any years and offers once they've been read:
@@ -54,7 +58,7 @@ The proofs start after the tables have been read, and stop at the figures. They 
 **Checked on every run:** no year or tick is placed beyond the end of the rarity axis, and no sum of money overflows.
 
 **Only tested:**
-- **Reading the tables,** and refusing their other mistakes. Generated tables are read back with their rows and columns in different orders, and their names spelled in different ways. A comma in an amount that leaves a correct row, as in `1,12,500` under `year,loss,note`, isn't caught (see NOTES.md).
+- **Reading the tables,** and refusing their other mistakes, which include rows of totals, columns of weights, and a limit or a cap of zero. Generated tables are read back with their rows and columns in different orders, and their names spelled in different ways.
 - **The picture.** src/chart/picture.tests reads the finished SVG by its own labels and legends, for generated tables and for samples of up to 2,000 years. It measures every cost line, ring, flag and shaded band against the proved shares, to a hundredth of a pixel, except that a step or a ring may be merged with one about a pixel to its side. It also checks the legends and the sentences. Latin, Greek and Cyrillic names are tested to fit the page in Arial's widths. Other scripts and typefaces aren't.
 - **That no line is hidden.** For up to six generated offers that are alike or close, the tests work out which color ends up on top. They find each offer's in every shared stretch with 3 pixels for each offer, and at least every 40 pixels along it.
 - **The ledger.** A script compares every figure in the built program's ledger with a separate model's, for up to 10,000 years. It checks the chart's sentences and worst bars for up to 250,000.
