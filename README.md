@@ -38,7 +38,7 @@ Weights aren't applied, so the years are refused if a column's name contains `pr
 A layer pays the part of each loss above its `deductible`, up to its `limit`, until it has paid its `yearly_cap` that year. So Primary covers 10,000 to 250,000 of each loss, and Excess covers 250,000 to 1,000,000. An empty limit or cap is unlimited, and one of zero is refused. A premium, a deductible or a loss may be 0. An offer's layers may leave gaps, which the client keeps, but they may not overlap. NOTES.md has the other rules.
 
 **Two slips in amounts get through,** in either table, since the row may be correct as it stands:
-- A comma that leaves the right number of cells. `1,12,500` under `year,loss,note` is a loss of 12 with the note 500, and `A,P,12,500,100,1000` is a layer with a premium of 12.
+- A comma that leaves a row that looks right. `1,12,500` under `year,loss,note` is a loss of 12 with the note 500, and `A,P,12,500,100,1000` is a layer with a premium of 12.
 - An exponent. `1e+05` is 100000, and `1.23457E+11` is taken as exact, though a spreadsheet has probably rounded it.
 
 ## How far to trust it
