@@ -5,16 +5,23 @@ None.
 
 ## Rules that must always hold
 1. What I keep and what the insurers pay add up to every loss, to the cent, and nobody's share is negative.
-2. A layer pays its slice of each loss until its yearly cap is spent, and then nothing more that year.
+2. A layer pays what comes to it of each loss, after any yearly deductible, until its yearly cap is spent, and then nothing more that year. Just its slice comes to it, unless it drops down or has a deductible cap.
 3. The rarity axis never goes beyond 1 in the number of years that I supplied.
 4. Every year that I supplied counts once, and a worse year is never shown as more ordinary than a milder one.
 5. An offer is marked as becoming cheaper than another exactly where it does, premiums included.
-6. A table with a mistake in it is refused, and never drawn as if it were right. That includes a year with `total` in its name, a column of the years that's named as a weight, and a limit or a yearly cap of zero, wherever they stand.
+6. A table with a mistake in it is refused, and never drawn as if it were right. That includes a year with `total` in its name, a column of the years that's named as a weight, a limit, a yearly cap or a deductible cap of zero, and a deductible cap on any layer but an offer's lowest, wherever they stand.
 7. With up to six offers, no offer's line is hidden by the others, and each stands at its true costs.
+8. I'm never left with a shortfall that a higher layer which drops down had room for, in both its limit and its yearly cap.
+9. Nothing on the chart is untrue of an offer's terms.
 
 ## Other rules
-- No layer drops down. When a layer has spent its yearly cap, the client keeps its slice.
-- A deductible is for each loss, as the limit is, and only the cap is yearly. A layer's deductible counts from zero, and its limit comes on top of that.
+- What a layer can't pay of a loss because its yearly cap is spent is a shortfall. Higher layers that drop down take it, lowest first, each as far as its own slice leaves room in its limit. The client keeps the rest, under "cap spent". No layer drops down into a deductible or a gap.
+- A deductible is for each loss, as the limit is. A layer's deductible counts from zero, and its limit comes on top of that.
+- The yearly cap, the deductible cap and the yearly deductible start each year whole, and its losses use them up in the order of their rows.
+- Once the client has paid the deductible cap, the rest of the deductible comes to the lowest layer, on top of its limit. It can become a shortfall like anything else that comes to the layer.
+- The client pays a yearly deductible out of what comes to the layer, so it takes up room in that loss's limit. It counts toward neither cap, no higher layer takes it over, and it's shown under "deductibles".
+- A legend leaves out a term that can never change a figure: a yearly deductible of 0, a deductible cap on a deductible of 0, and dropping down where no lower layer has a yearly cap. The footnote says that no layer drops down only if no legend says that one does.
+- A row with no layer is refused if it has anything under `drops_down`, `deductible_cap` or `yearly_deductible`, even `no` or 0.
 - Who pays is ranked by each year's total losses, so every offer is shown on the same years. Each offer's cost is ranked by that cost, so two offers' 1-in-100 costs may come from different years.
 - N years support 1 in N. The k-th worst year is 1 in N/k, and nothing is extrapolated.
 - A row that only might have a comma in an amount, and an amount with an exponent, are read as they stand, so rule 6 doesn't catch them. README.md has examples.
