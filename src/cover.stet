@@ -13,7 +13,11 @@ pub data Layer {
   deductible: Amount,
   limit: Ceiling?,
   yearly_cap: Ceiling?,
+  drops_down: Bool = false,  // whether it also takes what spent layers below it can't pay
 }
+
+// Whether the layer has none of the terms that change what comes to it as the year goes on.
+spec fn is_plain(layer: Layer) -> Bool { not layer.drops_down }
 
 // What a layer would pay of a loss if it had no yearly cap, in cents.
 spec fn slice_of(layer: Layer, loss: Money) -> Int {
@@ -92,10 +96,23 @@ fn is_accepted(name: Str, layers: [Layer]) -> Bool {
   true
 }
 
+// Whether the layer drops down, and has a layer below it that can be spent.
+pub fn Offer.can_drop_down(self, at: Int) -> Bool {
+  @layers[at].drops_down and @layers[..at].any(lower => lower.yearly_cap is not none)
+}
+
+pub fn Offer.has_drop_down(self) -> Bool {
+  for at in 0..@layers.size {
+    if @can_drop_down(at) { return true }
+  }
+
+  false
+}
+
 // What the client keeps, by the reason that no layer pays it.
 pub data Kept {
   deductibles: Money = 0,  // below the lowest layer, or in a gap between two
-  cap_spent: Money = 0,    // in a layer whose yearly cap had run out
+  cap_spent: Money = 0,    // in a layer whose yearly cap had run out, if none dropped down to it
   uninsured: Money = 0,    // above the highest layer
 }
 
@@ -142,7 +159,9 @@ fn Offer.split_loss(self, loss: Amount, paid_earlier: [Money]) -> Shares {
   claim adds_up(result, loss.units)
   claim result.paid.size == @layers.size
   claim every at, layer in @layers {
-    result.paid[at].units == payment_due(layer, loss, paid_earlier[at])
+    if is_plain(layer) {
+      result.paid[at].units == payment_due(layer, loss, paid_earlier[at])
+    }
   }
 
   claim result.kept.deductibles.units == in_gaps(@layers, loss)
@@ -151,36 +170,46 @@ fn Offer.split_loss(self, loss: Amount, paid_earlier: [Money]) -> Shares {
     == @layers.sum(layer => slice_of(layer, loss)) - result.paid.sum(paid => paid.units)
 
   var kept = Kept {}, paid = List<Money>()
-  var divided: Money = 0  // The loss is divided from the bottom up, and this is how far.
+  var divided: Money = 0    // The loss is divided from the bottom up, and this is how far.
+  var shortfall: Money = 0  // what the layers so far couldn't pay
   for at, layer in @layers {
     bottom = min(loss, layer.deductible)
     top = if layer.limit is some(limit) { min(loss, layer.deductible + limit) } else { loss }
-    payment = layer.within_cap(top - bottom, paid_earlier[at])
+    slice = top - bottom
+    taken_over: Money = if layer.drops_down { within(layer.limit, slice, shortfall) } else { 0 }
+    due = slice + taken_over
+    payment = within(layer.yearly_cap, paid_earlier[at], due)
 
     kept.deductibles += bottom - divided
-    kept.cap_spent += top - bottom - payment
+    shortfall += due - payment - taken_over
     paid.push(payment)
     divided = top
   }
 
+  kept.cap_spent = shortfall
   kept.uninsured = loss - divided
   Shares { kept, paid }
 }
 
-fn Layer.within_cap(self, slice: Money, paid_earlier: Money) -> Money {
-  cap = @yearly_cap else return slice
-  if paid_earlier >= cap { 0 } else { min(slice, cap - paid_earlier) }
+// As much of an amount as fits under a ceiling, some of which has been used. None is unlimited.
+fn within(ceiling: Amount?, used: Money, amount: Money) -> Money {
+  most = ceiling else return amount
+  if used >= most { 0 } else { min(amount, most - used) }
 }
 
 // Passes a year's losses through the layers in order. Every cap starts the year whole.
 pub fn Offer.split_year(self, year: Year) -> Shares {
   claim adds_up(result, year.total.units)
   claim result.paid.size == @layers.size
-  claim every at, layer in @layers { result.paid[at].units == yearly_due(layer, year.losses) }
+  claim every at, layer in @layers {
+    if is_plain(layer) { result.paid[at].units == yearly_due(layer, year.losses) }
+  }
 
   claim result.kept.deductibles.units == year.losses.sum(loss => in_gaps(@layers, loss))
   claim result.kept.uninsured.units == year.losses.sum(loss => above_layers(@layers, loss))
-  claim result.kept.cap_spent.units == @layers.sum(layer => over_cap(layer, year.losses))
+  claim if @layers.all(layer => is_plain(layer)) {
+    result.kept.cap_spent.units == @layers.sum(layer => over_cap(layer, year.losses))
+  }
 
   // No insurer is shown paying more than it has agreed to.
   claim every at, layer in @layers {
@@ -206,11 +235,14 @@ pub fn Offer.split_year(self, year: Year) -> Shares {
 
     // Paying loss by loss comes to the same as capping the sum of the slices so far.
     invariant every at, layer in @layers {
-      shares.paid[at].units == yearly_due(layer, year.losses[..done])
+      if is_plain(layer) {
+        shares.paid[at].units == yearly_due(layer, year.losses[..done])
+      }
     }
 
-    invariant shares.kept.cap_spent.units
-      == @layers.sum(layer => over_cap(layer, year.losses[..done]))
+    invariant if @layers.all(layer => is_plain(layer)) {
+      shares.kept.cap_spent.units == @layers.sum(layer => over_cap(layer, year.losses[..done]))
+    }
 
     shares.add(@split_loss(loss, shares.paid))
   }

@@ -46,33 +46,48 @@ test "a cap runs out partway through a year, and is whole again the next" {
   expect offer.split_year(year("quiet", [])) == Shares { kept: Kept {}, paid: [0, 0] }
 }
 
+test "a layer drops down as far as its limit and its cap have room, but never into a gap" {
+  excess = Layer { ..layer("Excess", 150, 120, yearly_cap: 300), drops_down: true }
+  offer = Offer.new("Drops", [layer("Primary", 10, 90, yearly_cap: 90), excess])
+
+  // The second loss doesn't reach the excess layer, and the third leaves it room for 70.
+  expect offer.split_year(year("", [100, 60]))
+    == Shares { kept: Kept { deductibles: 20 }, paid: [90, 50] }
+  expect offer.split_year(year("", [100, 60, 200]))
+    == Shares { kept: Kept { deductibles: 80, cap_spent: 20 }, paid: [90, 170] }
+  expect offer.split_year(year("", [100, 60, 200, 100, 100]))
+    == Shares { kept: Kept { deductibles: 100, cap_spent: 70 }, paid: [90, 300] }
+}
+
 type Small = Int where 0 <= it <= 30
 type Positive = Small where it > 0
-data Terms { gap: Small, limit: Positive, cap: Positive? }
+data Terms { gap: Small, limit: Positive, cap: Positive?, drops_down: Bool }
 
 fn cents(count: Int) -> Amount { Money.units(count) }
 
-// Hands out each loss one cent at a time, to the layer that covers that cent if it has any cap
-// left.
+// Hands out each loss one cent at a time, to the layer that covers that cent. If that layer has no
+// cap left, the cent goes on up to those that drop down.
 test "a year matches a model that goes cent by cent" (stack: [Terms], losses: [u8]) {
   var layers = List<Layer>(), owners = List<Int?>()
   for at, terms in stack {
     owners.grow_by(terms.gap, none)
-    layers.push(layer("", cents(owners.size), cents(terms.limit), terms.cap.map(cap => cents(cap))))
+    plain = layer("", cents(owners.size), cents(terms.limit), terms.cap.map(cap => cents(cap)))
+    layers.push(Layer { ..plain, drops_down: terms.drops_down })
     owners.grow_by(terms.limit, at)
   }
 
   var expected = Shares { kept: Kept {}, paid: List.filled(stack.size, Money.units(0)) }
   for loss in losses {
+    // What each layer's own slice leaves of its limit.
+    var room = List.filled_by(stack.size, at => {
+      stack[at].limit - owners.first_items(loss).count(owner => owner == at)
+    })
+
     for cent in 0..Int(loss) {
       if cent >= owners.size {
         expected.kept.uninsured += 0.01
-      } else if owners[cent] is some(at) {
-        if stack[at].cap == expected.paid[at].units {
-          expected.kept.cap_spent += 0.01
-        } else {
-          expected.paid[at] += 0.01
-        }
+      } else if owners[cent] is some(owner) {
+        hand_up(stack, owner, edit room, edit expected)
       } else {
         expected.kept.deductibles += 0.01
       }
@@ -80,4 +95,21 @@ test "a year matches a model that goes cent by cent" (stack: [Terms], losses: [u
   }
 
   expect Offer.new("", layers).split_year(year("", losses.map(loss => cents(loss)))) == expected
+}
+
+// Finds who pays a cent that has come to the layer at `owner`.
+fn hand_up(stack: [Terms], owner: Int, edit room: [Int], edit shares: Shares) {
+  for at in owner..stack.size {
+    if at > owner {
+      if not stack[at].drops_down or room[at] == 0 { continue }
+      room[at] -= 1
+    }
+
+    if stack[at].cap != shares.paid[at].units {
+      shares.paid[at] += 0.01
+      return
+    }
+  }
+
+  shares.kept.cap_spent += 0.01
 }

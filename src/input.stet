@@ -55,8 +55,11 @@ fn Table.refuse_unnamed_values(self) {
 
 fn Table.mistake(self, message: Str) -> Mistake { mistake_at(@reader.line, message) }
 
+// An optional column that's left out is empty in every row.
 fn Table.cell(self, column: Str) -> Str {
-  unicode.trim(@reader.get(column) else panic("the columns were checked when the table was opened"))
+  cell = @reader.get(column)
+  if cell is none and optional_columns.has(column) { return "" }
+  unicode.trim(cell else panic("the columns were checked when the table was opened"))
 }
 
 fn Table.name(self, column: Str) -> Str {
@@ -134,6 +137,15 @@ fn Table.ceiling(self, column: Str) -> Ceiling? {
   ceiling
 }
 
+fn Table.is_yes(self, column: Str) -> Bool {
+  cell = @cell(column)
+  match cell.lower_ascii() {
+    "yes" => true
+    "no" | "" => false
+    else => fail @mistake("'{cell}' under {column} has to be yes or no")
+  }
+}
+
 const weight_words: [Str] = ["probability", "weight", "frequency", "return_period"]
 
 // Whether a column's name suggests that it makes some years likelier than others.
@@ -171,7 +183,9 @@ pub fn read_years(text: Str) -> List<Year> {
   years.values()
 }
 
-const layer_columns: [Str] = ["layer"] + term_columns
+const required_columns: [Str] = ["layer"] + term_columns
+const optional_columns: [Str] = ["drops_down"]
+const layer_columns: [Str] = required_columns + optional_columns
 
 // An offer whose rows are still being read.
 data Draft { name: Text, layers: List<Layer> = [] }
@@ -179,7 +193,7 @@ data Draft { name: Text, layers: List<Layer> = [] }
 // Reads a row for each layer. A row with only a name says that its offer exists, which is how to
 // compare with having no insurance.
 pub fn read_offers(text: Str) -> List<Offer> {
-  var table = Table(text, ["offer"] + layer_columns), drafts = Map<Text, Draft>()
+  var table = Table(text, ["offer"] + required_columns), drafts = Map<Text, Draft>()
 
   // A column of its own could be a term of the offer, and ignoring that would give a wrong chart.
   for column in table.reader.names {
@@ -206,12 +220,15 @@ pub fn read_offers(text: Str) -> List<Offer> {
 }
 
 fn Table.layer(self) -> Layer {
+  // This comes first, so that a 000 here is refused under this column's name.
+  drops_down = @is_yes("drops_down")
   Layer {
     name: @name("layer"),
     premium: @amount("premium"),
     deductible: @amount("deductible"),
     limit: @ceiling("limit"),
     yearly_cap: @ceiling("yearly_cap"),
+    drops_down,
   }
 }
 

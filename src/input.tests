@@ -389,3 +389,24 @@ test "a damaged table is read or refused, without a panic" (position: u16, new_b
   if new_byte is some(byte) { damaged[at] = byte } else { damaged.truncate(at) }
   _ = offers_mistake(damaged.utf8_lossy(), header: "")
 }
+
+fn header_with(column: Str) -> Text { offers_header.replace("\n", ",{column}\n") }
+
+test "a layer drops down just when it says yes, in capitals or not" {
+  (cell, drops_down) =
+    each(("yes", true), ("YES", true), (" Yes ", true), ("no", false), ("No", false), ("", false))
+  expect read_offers(header_with("Drops Down") + "A,P,0,2,3,4,{cell}\n")[0].layers
+    == [Layer { ..layer("P", 2, 3, yearly_cap: 4), drops_down }]
+}
+
+test "anything else under drops_down is refused" {
+  cell = each("maybe", "y", "true", "1", "0", "000", "yes no")
+  expect offers_mistake("A,P,1,2,3,4,{cell}\n", header_with("drops_down"))
+    == "line 2: '{cell}' under drops_down has to be yes or no"
+}
+
+test "a row with an optional term but no layer is refused" {
+  (column, cell) = each(("drops_down", "yes"), ("drops_down", "no"))
+  expect offers_mistake("A,,,,,,\n", header_with(column)) == "none"
+  expect offers_mistake("A,,,,,,{cell}\n", header_with(column)) == "line 2: the layer has no name"
+}

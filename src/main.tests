@@ -90,10 +90,10 @@ const offers_header = "offer,layer,premium,deductible,limit,yearly_cap\n"
 const one_layer = "A,P,10,100,1000,\n"
 
 // Expects the same refusal of the chart and of the ledger, with nothing printed or saved.
-fn expect_refused(years: Str, offer_rows: Str, message: Str) {
+fn expect_refused(years: Str, offer_rows: Str, message: Str, header: Str = offers_header) {
   with_tool(() => {
     write_file("years", years)
-    write_file("offers", offers_header + offer_rows)
+    write_file("offers", header + offer_rows)
     for options in ["", " --csv", " -o out", " --csv -o out"] {
       expect run_command("years offers{options}") == refusal(1, message)
     }
@@ -173,6 +173,99 @@ test "other columns, other totals, other zeros and mixed years are still read" w
       """
     expect run_command("years offers --csv") == CommandResult { stdout }
   })
+}
+
+fn expect_ledger(years: Str, offers: Str, ledger: Str) {
+  with_tool(() => {
+    write_file("years", years)
+    write_file("offers", offers)
+    expect run_command("years offers --csv") == CommandResult { stdout: ledger }
+  })
+}
+
+test "an umbrella that drops down pays once the primary is spent" with scenarios {
+  years = "year,loss\n1,600\n1,600\n1,600\n2,300\n"
+  offers = """
+    offer,layer,premium,deductible,limit,yearly_cap,drops_down
+    Drops,Primary,50,100,900,800,
+    Drops,Umbrella,20,1000,5000,5000,yes
+    Stays,Primary,50,100,900,800,
+    Stays,Umbrella,20,1000,5000,5000,no
+    """
+  ledger = """
+    year,one_in,losses,offer,cost_with_premiums,payer,part,pays
+    2,1.00,300.00,Drops,170.00,client,deductibles,100.00
+    2,1.00,300.00,Drops,170.00,client,cap spent,0.00
+    2,1.00,300.00,Drops,170.00,client,uninsured,0.00
+    2,1.00,300.00,Drops,170.00,insurer,Primary,200.00
+    2,1.00,300.00,Drops,170.00,insurer,Umbrella,0.00
+    2,1.00,300.00,Stays,170.00,client,deductibles,100.00
+    2,1.00,300.00,Stays,170.00,client,cap spent,0.00
+    2,1.00,300.00,Stays,170.00,client,uninsured,0.00
+    2,1.00,300.00,Stays,170.00,insurer,Primary,200.00
+    2,1.00,300.00,Stays,170.00,insurer,Umbrella,0.00
+    1,2.00,1800.00,Drops,370.00,client,deductibles,300.00
+    1,2.00,1800.00,Drops,370.00,client,cap spent,0.00
+    1,2.00,1800.00,Drops,370.00,client,uninsured,0.00
+    1,2.00,1800.00,Drops,370.00,insurer,Primary,800.00
+    1,2.00,1800.00,Drops,370.00,insurer,Umbrella,700.00
+    1,2.00,1800.00,Stays,1070.00,client,deductibles,300.00
+    1,2.00,1800.00,Stays,1070.00,client,cap spent,700.00
+    1,2.00,1800.00,Stays,1070.00,client,uninsured,0.00
+    1,2.00,1800.00,Stays,1070.00,insurer,Primary,800.00
+    1,2.00,1800.00,Stays,1070.00,insurer,Umbrella,0.00
+
+    """
+  expect_ledger(years, offers, ledger)
+}
+
+test "a shortfall passes a layer that stays, and the order of a year's rows matters"
+    with scenarios {
+  years = "year,loss\n1,100\n2,400\n1,400\n2,100\n"
+  offers = """
+    offer,layer,premium,deductible,limit,yearly_cap,drops_down
+    Two,Primary,10,0,100,100,
+    Two,Excess,5,100,200,,yes
+    Three,Primary,10,0,100,100,
+    Three,First,5,100,200,,no
+    Three,Second,2,300,150,,yes
+    """
+  ledger = """
+    year,one_in,losses,offer,cost_with_premiums,payer,part,pays
+    1,1.00,500.00,Two,215.00,client,deductibles,0.00
+    1,1.00,500.00,Two,215.00,client,cap spent,100.00
+    1,1.00,500.00,Two,215.00,client,uninsured,100.00
+    1,1.00,500.00,Two,215.00,insurer,Primary,100.00
+    1,1.00,500.00,Two,215.00,insurer,Excess,200.00
+    1,1.00,500.00,Three,67.00,client,deductibles,0.00
+    1,1.00,500.00,Three,67.00,client,cap spent,50.00
+    1,1.00,500.00,Three,67.00,client,uninsured,0.00
+    1,1.00,500.00,Three,67.00,insurer,Primary,100.00
+    1,1.00,500.00,Three,67.00,insurer,First,200.00
+    1,1.00,500.00,Three,67.00,insurer,Second,150.00
+    2,2.00,500.00,Two,115.00,client,deductibles,0.00
+    2,2.00,500.00,Two,115.00,client,cap spent,0.00
+    2,2.00,500.00,Two,115.00,client,uninsured,100.00
+    2,2.00,500.00,Two,115.00,insurer,Primary,100.00
+    2,2.00,500.00,Two,115.00,insurer,Excess,300.00
+    2,2.00,500.00,Three,17.00,client,deductibles,0.00
+    2,2.00,500.00,Three,17.00,client,cap spent,0.00
+    2,2.00,500.00,Three,17.00,client,uninsured,0.00
+    2,2.00,500.00,Three,17.00,insurer,Primary,100.00
+    2,2.00,500.00,Three,17.00,insurer,First,200.00
+    2,2.00,500.00,Three,17.00,insurer,Second,200.00
+
+    """
+  expect_ledger(years, offers, ledger)
+}
+
+test "an answer under drops_down that isn't yes or no is refused" with scenarios {
+  expect_refused(
+    "year,loss\n1,200\n2,\n",
+    "A,Primary,10,100,900,900,\nA,Excess,5,1000,5000,,maybe\n",
+    "offers: line 3: 'maybe' under drops_down has to be yes or no",
+    header: "offer,layer,premium,deductible,limit,yearly_cap,drops_down\n",
+  )
 }
 
 test "files that can't be used" with scenarios {

@@ -17,7 +17,7 @@ pub fn svg(comparison: Comparison, title: Str, currency: Str) -> Text {
     y = payers.draw(edit canvas, y + panel_gap, outcome, comparison.years, currency)
   }
 
-  y = canvas.paragraph(page_left, page_right, y + panel_gap, footnote, :note)
+  y = canvas.paragraph(page_left, page_right, y + panel_gap, footnote(comparison), :note)
   canvas.svg(title, page_width, (y + 24.0).ceil())
 }
 
@@ -26,8 +26,17 @@ fn introduction(year_count: Int) -> Text {
     + "1 in {year_count.with_commas()}. Figures on a gray ground rest on {few_years} years or fewer."
 }
 
-const footnote = """
-  Where years crowd together, a bar is their average. The worst year is the one with the largest
-  losses, which may not be the one that costs the client most. When a layer's yearly cap is spent,
-  the client keeps its slice of later losses, and no higher layer drops down.
+fn footnote(comparison: Comparison) -> Text {
+  any_drops_down = comparison.outcomes.any(outcome => outcome.offer.has_drop_down())
+  consequence = if any_drops_down {
+    "higher layers that drop down take what they have room for, and the client keeps the rest"
+  } else {
+    "the client keeps its slice of later losses, and no higher layer drops down"
+  }
+
   """
+    Where years crowd together, a bar is their average. The worst year is the one with the largest
+    losses, which may not be the one that costs the client most. When a layer's yearly cap is spent,
+    {consequence}.
+    """
+}

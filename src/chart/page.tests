@@ -1,4 +1,4 @@
-import /src/cover { Offer }
+import /src/cover { Layer, Offer }
 import /src/money { Money }
 import /src/samples { layer, year }
 
@@ -37,4 +37,12 @@ test "the largest amounts can be drawn" {
   chart =
     svg(Comparison([year("a", [0.01]), year("b", [0.02]), year("c", [most])], offers), "Title", "$")
   expect chart.contains(">$2,000,000,000,000,000</text>")
+}
+
+test "the footnote says that no layer drops down only if none does, in any offer" {
+  drops_down = each(false, true)
+  layers = [layer("Low", 0, 10, yearly_cap: 10), Layer { ..layer("High", 10, 10), drops_down }]
+  note = footnote(Comparison([year("a", [])], [Offer("None", []), Offer("Tower", layers)]))
+  expect note.contains("no higher layer drops down") == not drops_down
+  expect note.contains("higher layers that drop down take") == drops_down
 }

@@ -7,24 +7,28 @@ import ./axes { MoneyAxis, legend_left, page_left, page_right, plot_area }
 import ./bars { Bar, edge_before, group_years }
 import ./canvas { Area, Canvas }
 
-// One of the shaded bands.
-data Part { name: Text, detail: Text, color: Text }
+// One of the shaded bands. Each of its details is a paragraph of the legend.
+data Part { name: Text, details: List<Text>, color: Text }
 
 // The parts from the bottom of a bar up. The client's are warm, and the insurers' are blue.
 fn parts_of(offer: Offer, currency: Str) -> List<Part> {
   var parts: List<Part> = [
-    Part { name: "Client: deductibles", detail: "", color: "#f6cf8d" },
+    Part { name: "Client: deductibles", details: [], color: "#f6cf8d" },
     Part {
       name: "Client: cap spent",
-      detail: "A layer had reached its yearly cap",
+      details: ["A layer had reached its yearly cap"],
       color: "#ea8a3c",
     },
-    Part { name: "Client: uninsured", detail: "Beyond the reach of every layer", color: "#b23f2d" },
+    Part {
+      name: "Client: uninsured",
+      details: ["Beyond the reach of every layer"],
+      color: "#b23f2d",
+    },
   ]
   for at, layer in offer.layers {
     parts.push(Part {
       name: layer.name,
-      detail: terms(layer, currency),
+      details: [terms(layer, currency)] + changing_terms(offer, at),
       color: layer_color(at, offer.layers.size),
     })
   }
@@ -46,6 +50,18 @@ fn terms(layer: Layer, currency: Str) -> Text {
   }
 
   "{reach} of each loss above {money.exact(layer.deductible, currency)}, {cap}"
+}
+
+// The terms that change as the year goes on, apart from any that could never change a figure.
+fn changing_terms(offer: Offer, at: Int) -> List<Text> {
+  var sentences = List<Text>()
+  if offer.can_drop_down(at) {
+    sentences.push(
+      "Drops down: it also takes what spent layers below it can't pay, as far as it has room"
+    )
+  }
+
+  sentences
 }
 
 // Higher layers are darker.
@@ -170,8 +186,8 @@ fn draw_legend(
       money.exact(amounts[at], currency),
       :body,
     )
-    if not part.detail.is_empty() {
-      y = canvas.paragraph(legend_left + 20.0, page_right, y, part.detail, :note)
+    for detail in part.details {
+      y = canvas.paragraph(legend_left + 20.0, page_right, y, detail, :note)
     }
   }
 

@@ -1,4 +1,4 @@
-import /src/cover { Kept }
+import /src/cover { Ceiling, Kept }
 import /src/samples { layer }
 
 test "a bar of several years shows their average" {
@@ -13,4 +13,16 @@ test "the legend gives each layer's terms" {
   expect terms(layer("", 10, 90, yearly_cap: 1_000), "$")
     == "Up to $90 of each loss above $10, at most $1,000 a year"
   expect terms(layer("", 10, none), "£") == "All of each loss above £10, with no yearly cap"
+}
+
+test "the legend says that a layer drops down only if one below it can be spent" {
+  (cap, drops_down) = (each(none, some(Ceiling(50))), each(false, true))
+  offer = Offer("", [
+    Layer { ..layer("Low", 0, 10, cap), drops_down: true },
+    layer("Middle", 10, 10),
+    Layer { ..layer("High", 20, 10, yearly_cap: 5), drops_down },
+  ])
+  expect changing_terms(offer, each(0, 1)).is_empty()
+  expect changing_terms(offer, 2).any(sentence => sentence.starts_with("Drops down"))
+    == (drops_down and cap is not none)
 }
