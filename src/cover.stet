@@ -13,11 +13,12 @@ pub data Layer {
   deductible: Amount,
   limit: Ceiling?,
   yearly_cap: Ceiling?,
-  drops_down: Bool = false,  // whether it also takes what spent layers below it can't pay
+  drops_down: Bool = false,       // whether it also takes what spent layers below it can't pay
+  yearly_deductible: Amount = 0,  // what the client pays each year of what comes to the layer
 }
 
 // Whether the layer has none of the terms that change what comes to it as the year goes on.
-spec fn is_plain(layer: Layer) -> Bool { not layer.drops_down }
+spec fn is_plain(layer: Layer) -> Bool { not layer.drops_down and layer.yearly_deductible == 0 }
 
 // What a layer would pay of a loss if it had no yearly cap, in cents.
 spec fn slice_of(layer: Layer, loss: Money) -> Int {
@@ -111,7 +112,7 @@ pub fn Offer.has_drop_down(self) -> Bool {
 
 // What the client keeps, by the reason that no layer pays it.
 pub data Kept {
-  deductibles: Money = 0,  // below the lowest layer, or in a gap between two
+  deductibles: Money = 0,  // below the lowest layer, in a gap between two, or a yearly deductible
   cap_spent: Money = 0,    // in a layer whose yearly cap had run out, if none dropped down to it
   uninsured: Money = 0,    // above the highest layer
 }
@@ -153,9 +154,13 @@ spec fn in_gaps(layers: [Layer], loss: Money) -> Int {
   loss.units - above_layers(layers, loss) - layers.sum(layer => slice_of(layer, loss))
 }
 
-// Divides one loss, given what each layer has already paid this year.
-fn Offer.split_loss(self, loss: Amount, paid_earlier: [Money]) -> Shares {
-  require paid_earlier.size == @layers.size
+// What the client has paid so far this year of one layer's deductibles.
+data Borne { yearly_deductible: Money = 0 }
+
+// Divides one loss, given what each layer has already paid this year, and adds to what the client
+// has borne at each.
+fn Offer.split_loss(self, loss: Amount, paid_earlier: [Money], edit borne: [Borne]) -> Shares {
+  require paid_earlier.size == @layers.size and borne.size == @layers.size
   claim adds_up(result, loss.units)
   claim result.paid.size == @layers.size
   claim every at, layer in @layers {
@@ -164,10 +169,12 @@ fn Offer.split_loss(self, loss: Amount, paid_earlier: [Money]) -> Shares {
     }
   }
 
-  claim result.kept.deductibles.units == in_gaps(@layers, loss)
   claim result.kept.uninsured.units == above_layers(@layers, loss)
-  claim result.kept.cap_spent.units
-    == @layers.sum(layer => slice_of(layer, loss)) - result.paid.sum(paid => paid.units)
+  claim if @layers.all(layer => is_plain(layer)) {
+    result.kept.deductibles.units == in_gaps(@layers, loss)
+      and result.kept.cap_spent.units
+        == @layers.sum(layer => slice_of(layer, loss)) - result.paid.sum(paid => paid.units)
+  }
 
   var kept = Kept {}, paid = List<Money>()
   var divided: Money = 0    // The loss is divided from the bottom up, and this is how far.
@@ -177,10 +184,13 @@ fn Offer.split_loss(self, loss: Amount, paid_earlier: [Money]) -> Shares {
     top = if layer.limit is some(limit) { min(loss, layer.deductible + limit) } else { loss }
     slice = top - bottom
     taken_over: Money = if layer.drops_down { within(layer.limit, slice, shortfall) } else { 0 }
-    due = slice + taken_over
+    arrived = slice + taken_over
+    yearly_deductible = within(layer.yearly_deductible, borne[at].yearly_deductible, arrived)
+    due = arrived - yearly_deductible
     payment = within(layer.yearly_cap, paid_earlier[at], due)
 
-    kept.deductibles += bottom - divided
+    borne[at].yearly_deductible += yearly_deductible
+    kept.deductibles += bottom - divided + yearly_deductible
     shortfall += due - payment - taken_over
     paid.push(payment)
     divided = top
@@ -197,7 +207,7 @@ fn within(ceiling: Amount?, used: Money, amount: Money) -> Money {
   if used >= most { 0 } else { min(amount, most - used) }
 }
 
-// Passes a year's losses through the layers in order. Every cap starts the year whole.
+// Passes a year's losses through the layers in order. Every term starts the year whole.
 pub fn Offer.split_year(self, year: Year) -> Shares {
   claim adds_up(result, year.total.units)
   claim result.paid.size == @layers.size
@@ -205,10 +215,10 @@ pub fn Offer.split_year(self, year: Year) -> Shares {
     if is_plain(layer) { result.paid[at].units == yearly_due(layer, year.losses) }
   }
 
-  claim result.kept.deductibles.units == year.losses.sum(loss => in_gaps(@layers, loss))
   claim result.kept.uninsured.units == year.losses.sum(loss => above_layers(@layers, loss))
   claim if @layers.all(layer => is_plain(layer)) {
-    result.kept.cap_spent.units == @layers.sum(layer => over_cap(layer, year.losses))
+    result.kept.deductibles.units == year.losses.sum(loss => in_gaps(@layers, loss))
+      and result.kept.cap_spent.units == @layers.sum(layer => over_cap(layer, year.losses))
   }
 
   // No insurer is shown paying more than it has agreed to.
@@ -216,9 +226,12 @@ pub fn Offer.split_year(self, year: Year) -> Shares {
     if layer.yearly_cap is some(cap) { result.paid[at] <= cap }
   }
 
-  // Nor is one shown paying nothing in a year with a loss that reaches its layer.
+  // Nor is one shown paying nothing in a year with a loss that reaches its layer, unless that
+  // layer has a yearly deductible.
   claim every at, layer in @layers {
-    if year.losses.any(loss => loss > layer.deductible) { result.paid[at] > 0 }
+    if layer.yearly_deductible == 0 and year.losses.any(loss => loss > layer.deductible) {
+      result.paid[at] > 0
+    }
   }
 
   // The client is never told that a cap ran out when none did.
@@ -230,6 +243,7 @@ pub fn Offer.split_year(self, year: Year) -> Shares {
   claim if @layers.any(layer => layer.limit is none) { result.kept.uninsured == 0 }
 
   var shares = Shares { kept: Kept {}, paid: List.filled(@layers.size, Money.units(0)) }
+  var borne = List.filled(@layers.size, Borne {})
   for done, loss in year.losses {
     invariant adds_up(shares, year.losses[..done].sum(earlier => earlier.units))
 
@@ -244,7 +258,7 @@ pub fn Offer.split_year(self, year: Year) -> Shares {
       shares.kept.cap_spent.units == @layers.sum(layer => over_cap(layer, year.losses[..done]))
     }
 
-    shares.add(@split_loss(loss, shares.paid))
+    shares.add(@split_loss(loss, shares.paid, edit borne))
   }
 
   shares

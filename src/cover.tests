@@ -5,23 +5,30 @@ fn tower() -> Offer {
   Offer.new("Tower", [layer("Excess", 150, 500), layer("Primary", 10, 90, yearly_cap: 200)])
 }
 
+// Divides a loss when the layers have paid this much, and the client nothing.
+fn Offer.split_after(self, loss: Amount, paid_earlier: [Money]) -> Shares {
+  var borne = List.filled(@layers.size, Borne {})
+  @split_loss(loss, paid_earlier, edit borne)
+}
+
 test "a loss fills the layers from the bottom" {
-  expect tower().split_loss(10, [0, 0]) == Shares { kept: Kept { deductibles: 10 }, paid: [0, 0] }
-  expect tower().split_loss(10.01, [0, 0])
+  expect tower().split_after(10, [0, 0]) == Shares { kept: Kept { deductibles: 10 }, paid: [0, 0] }
+  expect tower().split_after(10.01, [0, 0])
     == Shares { kept: Kept { deductibles: 10 }, paid: [0.01, 0] }
-  expect tower().split_loss(1000, [0, 0])
+  expect tower().split_after(1000, [0, 0])
     == Shares { kept: Kept { deductibles: 60, uninsured: 350 }, paid: [90, 500] }
 }
 
 test "the client keeps what a spent layer would have paid, and the next doesn't drop down" {
-  expect tower().split_loss(200, [180, 0])
+  expect tower().split_after(200, [180, 0])
     == Shares { kept: Kept { deductibles: 60, cap_spent: 70 }, paid: [20, 50] }
-  expect tower().split_loss(200, [200, 0])
+  expect tower().split_after(200, [200, 0])
     == Shares { kept: Kept { deductibles: 60, cap_spent: 90 }, paid: [0, 50] }
 }
 
 test "with no layers the client keeps everything" {
-  expect Offer.new("None", []).split_loss(7, []) == Shares { kept: Kept { uninsured: 7 }, paid: [] }
+  expect Offer.new("None", []).split_after(7, [])
+    == Shares { kept: Kept { uninsured: 7 }, paid: [] }
 }
 
 test "layers may touch, but not overlap" {
@@ -59,9 +66,36 @@ test "a layer drops down as far as its limit and its cap have room, but never in
     == Shares { kept: Kept { deductibles: 100, cap_spent: 70 }, paid: [90, 300] }
 }
 
+test "a yearly deductible counts toward no cap, and no layer drops down to it" {
+  offer = Offer.new("A", [
+    Layer { ..layer("Primary", 0, 100, yearly_cap: 100), yearly_deductible: 150 },
+    Layer { ..layer("Excess", 100, none), drops_down: true },
+  ])
+  expect offer.split_year(year("", [100, 100, 100]))
+    == Shares { kept: Kept { deductibles: 150 }, paid: [100, 50] }
+  expect offer.split_year(year("next", [100]))
+    == Shares { kept: Kept { deductibles: 100 }, paid: [0, 0] }
+}
+
+test "a yearly deductible is paid of what drops down too, and takes up room in the limit" {
+  offer = Offer.new("A", [
+    layer("Primary", 0, 100, yearly_cap: 100),
+    Layer { ..layer("Excess", 100, 60), drops_down: true, yearly_deductible: 25 },
+  ])
+  expect offer.split_year(year("", [100, 100]))
+    == Shares { kept: Kept { deductibles: 25, cap_spent: 40 }, paid: [100, 35] }
+}
+
 type Small = Int where 0 <= it <= 30
 type Positive = Small where it > 0
-data Terms { gap: Small, limit: Positive, cap: Positive?, drops_down: Bool }
+
+data Terms {
+  gap: Small,
+  limit: Positive,
+  cap: Positive?,
+  drops_down: Bool,
+  yearly_deductible: Small,
+}
 
 fn cents(count: Int) -> Amount { Money.units(count) }
 
@@ -72,11 +106,17 @@ test "a year matches a model that goes cent by cent" (stack: [Terms], losses: [u
   for at, terms in stack {
     owners.grow_by(terms.gap, none)
     plain = layer("", cents(owners.size), cents(terms.limit), terms.cap.map(cap => cents(cap)))
-    layers.push(Layer { ..plain, drops_down: terms.drops_down })
+    layers.push(Layer {
+      ..plain,
+      drops_down: terms.drops_down,
+      yearly_deductible: cents(terms.yearly_deductible),
+    })
+
     owners.grow_by(terms.limit, at)
   }
 
   var expected = Shares { kept: Kept {}, paid: List.filled(stack.size, Money.units(0)) }
+  var owed = stack.map(terms => Int(terms.yearly_deductible))
   for loss in losses {
     // What each layer's own slice leaves of its limit.
     var room = List.filled_by(stack.size, at => {
@@ -87,7 +127,7 @@ test "a year matches a model that goes cent by cent" (stack: [Terms], losses: [u
       if cent >= owners.size {
         expected.kept.uninsured += 0.01
       } else if owners[cent] is some(owner) {
-        hand_up(stack, owner, edit room, edit expected)
+        hand_up(stack, owner, edit room, edit owed, edit expected)
       } else {
         expected.kept.deductibles += 0.01
       }
@@ -97,12 +137,19 @@ test "a year matches a model that goes cent by cent" (stack: [Terms], losses: [u
   expect Offer.new("", layers).split_year(year("", losses.map(loss => cents(loss)))) == expected
 }
 
-// Finds who pays a cent that has come to the layer at `owner`.
-fn hand_up(stack: [Terms], owner: Int, edit room: [Int], edit shares: Shares) {
+// Finds who pays a cent that has come to the layer at `owner`. `owed` is what remains of each
+// yearly deductible.
+fn hand_up(stack: [Terms], owner: Int, edit room: [Int], edit owed: [Int], edit shares: Shares) {
   for at in owner..stack.size {
     if at > owner {
       if not stack[at].drops_down or room[at] == 0 { continue }
       room[at] -= 1
+    }
+
+    if owed[at] > 0 {
+      owed[at] -= 1
+      shares.kept.deductibles += 0.01
+      return
     }
 
     if stack[at].cap != shares.paid[at].units {

@@ -76,7 +76,7 @@ fn could_be_thousands(digits: Str) -> Bool {
 fn is_three_digits(text: Str) -> Bool { text.size == 3 and text.parse_digits(10) is not none }
 
 const ceiling_columns: [Str] = ["limit", "yearly_cap"]
-const term_columns: [Str] = ["premium", "deductible"] + ceiling_columns
+const term_columns: [Str] = ["premium", "deductible", "yearly_deductible"] + ceiling_columns
 
 fn zero_ceiling_message(column: Str, cell: Str) -> Text {
   "the {column} '{cell}' would make the layer pay nothing. Leave the cell empty for unlimited"
@@ -183,8 +183,8 @@ pub fn read_years(text: Str) -> List<Year> {
   years.values()
 }
 
-const required_columns: [Str] = ["layer"] + term_columns
-const optional_columns: [Str] = ["drops_down"]
+const required_columns: [Str] = ["layer", "premium", "deductible", "limit", "yearly_cap"]
+const optional_columns: [Str] = ["drops_down", "yearly_deductible"]
 const layer_columns: [Str] = required_columns + optional_columns
 
 // An offer whose rows are still being read.
@@ -229,6 +229,7 @@ fn Table.layer(self) -> Layer {
     limit: @ceiling("limit"),
     yearly_cap: @ceiling("yearly_cap"),
     drops_down,
+    yearly_deductible: @optional_amount("yearly_deductible") else 0,
   }
 }
 

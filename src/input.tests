@@ -406,7 +406,28 @@ test "anything else under drops_down is refused" {
 }
 
 test "a row with an optional term but no layer is refused" {
-  (column, cell) = each(("drops_down", "yes"), ("drops_down", "no"))
+  (column, cell) = each(("drops_down", "yes"), ("drops_down", "no"), ("yearly_deductible", "0"))
   expect offers_mistake("A,,,,,,\n", header_with(column)) == "none"
   expect offers_mistake("A,,,,,,{cell}\n", header_with(column)) == "line 2: the layer has no name"
+}
+
+test "a yearly deductible that's empty or 0 is the same as none" {
+  expect read_offers(header_with("yearly_deductible") + "A,P,0,2,3,4,{each("", "0", "0.00")}\n")
+    == read_offers(offers_header + "A,P,0,2,3,4\n")
+}
+
+test "an optional amount is checked as the other terms are" {
+  column = "yearly_deductible"
+  cell = each("-1", "1.005", "$5", "1000000000000000.01", "12.500")
+  expect offers_mistake("A,P,1,2,3,4,{cell}\n", header_with(column))
+    .starts_with("line 2: the {column} '{cell}' ")
+
+  // A comma may push an amount's thousands into the column, or out of it.
+  group = each("000", "050")
+  expect offers_mistake("A,P,1,2,3,4,{group}\n", header_with(column))
+    .starts_with("line 2: '4,{group}' looks like one amount")
+  expect offers_mistake(
+    "4,{group},A,P,2,3,\n",
+    "{column},premium,offer,layer,deductible,limit,yearly_cap\n",
+  ).starts_with("line 2: '4,{group}' looks like one amount")
 }

@@ -259,6 +259,30 @@ test "a shortfall passes a layer that stays, and the order of a year's rows matt
   expect_ledger(years, offers, ledger)
 }
 
+test "the client pays a yearly deductible before its layer pays anything" with scenarios {
+  years = "year,loss\n1,100\n2,100\n2,100\n2,150\n"
+  offers = """
+    offer,layer,premium,deductible,limit,yearly_cap,yearly_deductible,drops_down
+    A,Primary,30,10,90,100,120,
+    A,Excess,10,100,100,,,yes
+    """
+  ledger = """
+    year,one_in,losses,offer,cost_with_premiums,payer,part,pays
+    1,1.00,100.00,A,140.00,client,deductibles,100.00
+    1,1.00,100.00,A,140.00,client,cap spent,0.00
+    1,1.00,100.00,A,140.00,client,uninsured,0.00
+    1,1.00,100.00,A,140.00,insurer,Primary,0.00
+    1,1.00,100.00,A,140.00,insurer,Excess,0.00
+    2,2.00,350.00,A,190.00,client,deductibles,150.00
+    2,2.00,350.00,A,190.00,client,cap spent,0.00
+    2,2.00,350.00,A,190.00,client,uninsured,0.00
+    2,2.00,350.00,A,190.00,insurer,Primary,100.00
+    2,2.00,350.00,A,190.00,insurer,Excess,100.00
+
+    """
+  expect_ledger(years, offers, ledger)
+}
+
 test "an answer under drops_down that isn't yes or no is refused" with scenarios {
   expect_refused(
     "year,loss\n1,200\n2,\n",

@@ -28,7 +28,7 @@ fn parts_of(offer: Offer, currency: Str) -> List<Part> {
   for at, layer in offer.layers {
     parts.push(Part {
       name: layer.name,
-      details: [terms(layer, currency)] + changing_terms(offer, at),
+      details: [terms(layer, currency)] + changing_terms(offer, at, currency),
       color: layer_color(at, offer.layers.size),
     })
   }
@@ -53,11 +53,19 @@ fn terms(layer: Layer, currency: Str) -> Text {
 }
 
 // The terms that change as the year goes on, apart from any that could never change a figure.
-fn changing_terms(offer: Offer, at: Int) -> List<Text> {
+fn changing_terms(offer: Offer, at: Int, currency: Str) -> List<Text> {
+  layer = offer.layers[at]
   var sentences = List<Text>()
   if offer.can_drop_down(at) {
     sentences.push(
       "Drops down: it also takes what spent layers below it can't pay, as far as it has room"
+    )
+  }
+
+  if layer.yearly_deductible > 0 {
+    sentences.push(
+      "Yearly deductible of {money.exact(layer.yearly_deductible, currency)}: "
+        + "the client pays that much of what comes to this layer each year, before the layer pays anything"
     )
   }
 

@@ -22,7 +22,14 @@ test "the legend says that a layer drops down only if one below it can be spent"
     layer("Middle", 10, 10),
     Layer { ..layer("High", 20, 10, yearly_cap: 5), drops_down },
   ])
-  expect changing_terms(offer, each(0, 1)).is_empty()
-  expect changing_terms(offer, 2).any(sentence => sentence.starts_with("Drops down"))
+  expect changing_terms(offer, each(0, 1), "$").is_empty()
+  expect changing_terms(offer, 2, "$").any(sentence => sentence.starts_with("Drops down"))
     == (drops_down and cap is not none)
+}
+
+test "the legend gives a yearly deductible" {
+  offer = Offer("", [Layer { ..layer("", 10, 90), yearly_deductible: 1_000.50 }])
+  expect changing_terms(offer, 0, "£") == [
+    "Yearly deductible of £1,000.50: the client pays that much of what comes to this layer each year, before the layer pays anything",
+  ]
 }
