@@ -2,7 +2,7 @@
 import ./money { Amount, Money }
 import ./years { Year }
 
-// The most that a layer pays, of one loss or in one year.
+// The most that a layer or the client pays, of one loss or in one year.
 pub type Ceiling = Amount where it > 0
 
 // A layer covers the slice of each loss that starts at its deductible and is as thick as its limit.
@@ -13,12 +13,15 @@ pub data Layer {
   deductible: Amount,
   limit: Ceiling?,
   yearly_cap: Ceiling?,
-  drops_down: Bool = false,       // whether it also takes what spent layers below it can't pay
-  yearly_deductible: Amount = 0,  // what the client pays each year of what comes to the layer
+  drops_down: Bool = false,         // whether it also takes what spent layers below it can't pay
+  yearly_deductible: Amount = 0,    // what the client pays each year of what comes to the layer
+  deductible_cap: Ceiling? = none,  // the most that the client pays of the deductible in a year
 }
 
 // Whether the layer has none of the terms that change what comes to it as the year goes on.
-spec fn is_plain(layer: Layer) -> Bool { not layer.drops_down and layer.yearly_deductible == 0 }
+spec fn is_plain(layer: Layer) -> Bool {
+  not layer.drops_down and layer.yearly_deductible == 0 and layer.deductible_cap is none
+}
 
 // What a layer would pay of a loss if it had no yearly cap, in cents.
 spec fn slice_of(layer: Layer, loss: Money) -> Int {
@@ -50,6 +53,13 @@ spec fn are_apart(layers: [Layer]) -> Bool {
   }
 }
 
+// Whether no layer that has a deductible cap has another below it.
+spec fn only_lowest_caps_deductible(layers: [Layer]) -> Bool {
+  every layer in layers {
+    layer.deductible_cap is none or every other in layers { layer.deductible <= other.deductible }
+  }
+}
+
 // The layers run from the lowest up, and no two cover the same part of a loss.
 pub type Offer {
   pub readonly name: Text,
@@ -58,8 +68,10 @@ pub type Offer {
 }
   claim @premium.units == @layers.sum(layer => layer.premium.units)
   claim every at in 1..@layers.size { @layers[at - 1].is_below(@layers[at]) }
+  claim every at in 1..@layers.size { @layers[at].deductible_cap is none }
 
 pub data Overlap { lower: Text, upper: Text }
+pub data MisplacedDeductibleCap { layer: Text, lowest: Text }
 pub data PremiumsTooLarge {}
 
 pub fn Offer.new(name: Str, layers: [Layer]) -> Offer {
@@ -67,14 +79,20 @@ pub fn Offer.new(name: Str, layers: [Layer]) -> Offer {
     is_permutation(result.layers, layers) and result.name == name
   }
 
-  // An offer is only refused for one of these two reasons.
+  // An offer is only refused for one of these three reasons.
   claim succeeds
-    == (are_apart(layers) and layers.sum(layer => layer.premium.units) <= 100_000_000_000_000_000)
+    == (are_apart(layers)
+      and only_lowest_caps_deductible(layers)
+      and layers.sum(layer => layer.premium.units) <= 100_000_000_000_000_000)
 
   stacked = layers.sorted_by(layer => layer.deductible)
   for at in 1..stacked.size {
     if not stacked[at - 1].is_below(stacked[at]) {
       fail Overlap { lower: stacked[at - 1].name, upper: stacked[at].name }
+    }
+
+    if stacked[at].deductible_cap is not none {
+      fail MisplacedDeductibleCap { layer: stacked[at].name, lowest: stacked[0].name }
     }
   }
 
@@ -155,7 +173,7 @@ spec fn in_gaps(layers: [Layer], loss: Money) -> Int {
 }
 
 // What the client has paid so far this year of one layer's deductibles.
-data Borne { yearly_deductible: Money = 0 }
+data Borne { deductible: Money = 0, yearly_deductible: Money = 0 }
 
 // Divides one loss, given what each layer has already paid this year, and adds to what the client
 // has borne at each.
@@ -184,13 +202,16 @@ fn Offer.split_loss(self, loss: Amount, paid_earlier: [Money], edit borne: [Born
     top = if layer.limit is some(limit) { min(loss, layer.deductible + limit) } else { loss }
     slice = top - bottom
     taken_over: Money = if layer.drops_down { within(layer.limit, slice, shortfall) } else { 0 }
-    arrived = slice + taken_over
+    below = bottom - divided  // the deductible, or the gap above the layer before
+    deductible = within(layer.deductible_cap, borne[at].deductible, below)
+    arrived = slice + taken_over + below - deductible
     yearly_deductible = within(layer.yearly_deductible, borne[at].yearly_deductible, arrived)
     due = arrived - yearly_deductible
     payment = within(layer.yearly_cap, paid_earlier[at], due)
 
+    borne[at].deductible += deductible
     borne[at].yearly_deductible += yearly_deductible
-    kept.deductibles += bottom - divided + yearly_deductible
+    kept.deductibles += deductible + yearly_deductible
     shortfall += due - payment - taken_over
     paid.push(payment)
     divided = top

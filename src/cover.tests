@@ -86,6 +86,25 @@ test "a yearly deductible is paid of what drops down too, and takes up room in t
     == Shares { kept: Kept { deductibles: 25, cap_spent: 40 }, paid: [100, 35] }
 }
 
+test "past its cap, the deductible comes to the layer on top of its limit, and may fall short" {
+  offer = Offer.new("A", [
+    Layer { ..layer("Primary", 100, 50, yearly_cap: 200), deductible_cap: 120 },
+    Layer { ..layer("Excess", 160, none), drops_down: true },
+  ])
+  expect offer.split_year(year("", [150, 150]))
+    == Shares { kept: Kept { deductibles: 120 }, paid: [180, 0] }
+
+  // The gap above the layer stays the client's.
+  expect offer.split_year(year("", [150, 150, 160]))
+    == Shares { kept: Kept { deductibles: 130 }, paid: [200, 130] }
+}
+
+test "a yearly deductible doesn't count toward the deductible cap" {
+  only = Layer { ..layer("", 10, none), deductible_cap: 15, yearly_deductible: 30 }
+  expect Offer.new("A", [only]).split_year(year("", [35, 10, 10]))
+    == Shares { kept: Kept { deductibles: 45 }, paid: [10] }
+}
+
 type Small = Int where 0 <= it <= 30
 type Positive = Small where it > 0
 
@@ -101,7 +120,11 @@ fn cents(count: Int) -> Amount { Money.units(count) }
 
 // Hands out each loss one cent at a time, to the layer that covers that cent. If that layer has no
 // cap left, the cent goes on up to those that drop down.
-test "a year matches a model that goes cent by cent" (stack: [Terms], losses: [u8]) {
+test "a year matches a model that goes cent by cent" (
+  stack: [Terms],
+  deductible_cap: Positive?,
+  losses: [u8],
+) {
   var layers = List<Layer>(), owners = List<Int?>()
   for at, terms in stack {
     owners.grow_by(terms.gap, none)
@@ -115,8 +138,12 @@ test "a year matches a model that goes cent by cent" (stack: [Terms], losses: [u
     owners.grow_by(terms.limit, at)
   }
 
+  if not layers.is_empty() {
+    layers[0].deductible_cap = deductible_cap.map(cap => cents(cap))
+  }
+
   var expected = Shares { kept: Kept {}, paid: List.filled(stack.size, Money.units(0)) }
-  var owed = stack.map(terms => Int(terms.yearly_deductible))
+  var owed = stack.map(terms => Int(terms.yearly_deductible)), deductible_paid = 0
   for loss in losses {
     // What each layer's own slice leaves of its limit.
     var room = List.filled_by(stack.size, at => {
@@ -128,7 +155,10 @@ test "a year matches a model that goes cent by cent" (stack: [Terms], losses: [u
         expected.kept.uninsured += 0.01
       } else if owners[cent] is some(owner) {
         hand_up(stack, owner, edit room, edit owed, edit expected)
+      } else if cent < stack[0].gap and deductible_cap == deductible_paid {
+        hand_up(stack, 0, edit room, edit owed, edit expected)
       } else {
+        if cent < stack[0].gap { deductible_paid += 1 }
         expected.kept.deductibles += 0.01
       }
     }

@@ -75,10 +75,14 @@ fn could_be_thousands(digits: Str) -> Bool {
 
 fn is_three_digits(text: Str) -> Bool { text.size == 3 and text.parse_digits(10) is not none }
 
-const ceiling_columns: [Str] = ["limit", "yearly_cap"]
+const ceiling_columns: [Str] = ["limit", "yearly_cap", "deductible_cap"]
 const term_columns: [Str] = ["premium", "deductible", "yearly_deductible"] + ceiling_columns
 
 fn zero_ceiling_message(column: Str, cell: Str) -> Text {
+  if column == "deductible_cap" {
+    return "the {column} '{cell}' would waive the whole deductible. Leave the cell empty for no cap"
+  }
+
   "the {column} '{cell}' would make the layer pay nothing. Leave the cell empty for unlimited"
 }
 
@@ -184,7 +188,7 @@ pub fn read_years(text: Str) -> List<Year> {
 }
 
 const required_columns: [Str] = ["layer", "premium", "deductible", "limit", "yearly_cap"]
-const optional_columns: [Str] = ["drops_down", "yearly_deductible"]
+const optional_columns: [Str] = ["drops_down", "deductible_cap", "yearly_deductible"]
 const layer_columns: [Str] = required_columns + optional_columns
 
 // An offer whose rows are still being read.
@@ -230,6 +234,7 @@ fn Table.layer(self) -> Layer {
     yearly_cap: @ceiling("yearly_cap"),
     drops_down,
     yearly_deductible: @optional_amount("yearly_deductible") else 0,
+    deductible_cap: @ceiling("deductible_cap"),
   }
 }
 
@@ -237,6 +242,8 @@ fn Draft.finish(self) -> Offer {
   Offer.new(@name, @layers) catch e {
     problem = match e {
       cover.Overlap(overlap) => "'{overlap.upper}' overlaps '{overlap.lower}'. A layer's deductible has to be at least the deductible plus the limit of the one below"
+      cover.MisplacedDeductibleCap(cap) =>
+        "'{cap.layer}' has a deductible_cap, which only the lowest layer, '{cap.lowest}', may have"
       cover.PremiumsTooLarge(_) => "the premiums come to more than 10^15"
     }
 

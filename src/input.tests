@@ -406,7 +406,12 @@ test "anything else under drops_down is refused" {
 }
 
 test "a row with an optional term but no layer is refused" {
-  (column, cell) = each(("drops_down", "yes"), ("drops_down", "no"), ("yearly_deductible", "0"))
+  (column, cell) = each(
+    ("drops_down", "yes"),
+    ("drops_down", "no"),
+    ("yearly_deductible", "0"),
+    ("deductible_cap", "5"),
+  )
   expect offers_mistake("A,,,,,,\n", header_with(column)) == "none"
   expect offers_mistake("A,,,,,,{cell}\n", header_with(column)) == "line 2: the layer has no name"
 }
@@ -417,7 +422,7 @@ test "a yearly deductible that's empty or 0 is the same as none" {
 }
 
 test "an optional amount is checked as the other terms are" {
-  column = "yearly_deductible"
+  column = each("yearly_deductible", "deductible_cap")
   cell = each("-1", "1.005", "$5", "1000000000000000.01", "12.500")
   expect offers_mistake("A,P,1,2,3,4,{cell}\n", header_with(column))
     .starts_with("line 2: the {column} '{cell}' ")
@@ -430,4 +435,27 @@ test "an optional amount is checked as the other terms are" {
     "4,{group},A,P,2,3,\n",
     "{column},premium,offer,layer,deductible,limit,yearly_cap\n",
   ).starts_with("line 2: '4,{group}' looks like one amount")
+}
+
+test "a deductible cap of zero is refused, however it's written" {
+  zero = each("0", "0.00", "-0", "00", "000", "000.00", "0e5")
+  message = offers_mistake("A,P,1,2,3,4,{zero}\n", header_with("deductible_cap"))
+  expect message.starts_with("line 2: ")
+  expect message.ends_with(
+    "the deductible_cap '{zero}' would waive the whole deductible. Leave the cell empty for no cap"
+  )
+}
+
+test "only an offer's lowest layer may have a deductible cap, whatever the order of the rows" {
+  capped = each(0..3)
+  var rows =
+    List.filled_by(3, at => "A,L{at},1,{10 + at},1,,{if at == capped { "5" } else { "" }}\n")
+  rows.swap(0, each(0..3))
+  rows.swap(1, each(1..3))
+  expect offers_mistake("B,Lower,1,1,1,,5\n" + rows.join(""), header_with("deductible_cap"))
+    == if capped == 0 {
+      "none"
+    } else {
+      "in the offer 'A', 'L{capped}' has a deductible_cap, which only the lowest layer, 'L0', may have"
+    }
 }

@@ -11,7 +11,9 @@ import ./years { first_skipped_number }
 // Shows who pays in ordinary and in rare years, under competing offers of insurance.
 data Options {
   years: cli.File,  // CSV with the columns year and loss
-  offers: cli.File,  // CSV with the columns offer, layer, premium, deductible, limit and yearly_cap
+  // CSV with the columns offer, layer, premium, deductible, limit and yearly_cap, and any of
+  // drops_down, deductible_cap and yearly_deductible
+  offers: cli.File,
   out: cli.File?,  // save to this file instead of printing
   title: Text = "Who pays in bad years",  // the chart's title
   currency: Text = "$",  // what the chart puts before each amount

@@ -283,6 +283,98 @@ test "the client pays a yearly deductible before its layer pays anything" with s
   expect_ledger(years, offers, ledger)
 }
 
+test "the client pays no more of the deductible than its cap" with scenarios {
+  years = "year,loss\n1,60\n1,300\n1,700\n2,500\n2,500\n2,500\n"
+  offers = """
+    offer,layer,premium,deductible,limit,yearly_cap,deductible_cap
+    A,Primary,80,100,400,1000,150
+    """
+  ledger = """
+    year,one_in,losses,offer,cost_with_premiums,payer,part,pays
+    1,1.00,1060.00,A,430.00,client,deductibles,150.00
+    1,1.00,1060.00,A,430.00,client,cap spent,0.00
+    1,1.00,1060.00,A,430.00,client,uninsured,200.00
+    1,1.00,1060.00,A,430.00,insurer,Primary,710.00
+    2,2.00,1500.00,A,580.00,client,deductibles,150.00
+    2,2.00,1500.00,A,580.00,client,cap spent,350.00
+    2,2.00,1500.00,A,580.00,client,uninsured,0.00
+    2,2.00,1500.00,A,580.00,insurer,Primary,1000.00
+
+    """
+  expect_ledger(years, offers, ledger)
+}
+
+const mixed_years = "year,loss\n1,220\n1,600\n2,\n1,180.10\n1,90\n"
+
+const mixed_offers = """
+  drops_down,offer,yearly_deductible,layer,premium,deductible,deductible_cap,limit,yearly_cap
+  Yes,Tower,40.25,Umbrella,15,250,,300,400
+  ,No insurance,,,,,,,
+  YES,Tower,0,Primary,45,50,75.50,150,200
+  """
+
+test "the terms work together, in any order of rows and columns" with scenarios {
+  ledger = """
+    year,one_in,losses,offer,cost_with_premiums,payer,part,pays
+    2,1.00,0.00,Tower,60.00,client,deductibles,0.00
+    2,1.00,0.00,Tower,60.00,client,cap spent,0.00
+    2,1.00,0.00,Tower,60.00,client,uninsured,0.00
+    2,1.00,0.00,Tower,60.00,insurer,Primary,0.00
+    2,1.00,0.00,Tower,60.00,insurer,Umbrella,0.00
+    2,1.00,0.00,No insurance,0.00,client,deductibles,0.00
+    2,1.00,0.00,No insurance,0.00,client,cap spent,0.00
+    2,1.00,0.00,No insurance,0.00,client,uninsured,0.00
+    1,2.00,1090.10,Tower,550.10,client,deductibles,185.75
+    1,2.00,1090.10,Tower,550.10,client,cap spent,254.35
+    1,2.00,1090.10,Tower,550.10,client,uninsured,50.00
+    1,2.00,1090.10,Tower,550.10,insurer,Primary,200.00
+    1,2.00,1090.10,Tower,550.10,insurer,Umbrella,400.00
+    1,2.00,1090.10,No insurance,1090.10,client,deductibles,0.00
+    1,2.00,1090.10,No insurance,1090.10,client,cap spent,0.00
+    1,2.00,1090.10,No insurance,1090.10,client,uninsured,1090.10
+
+    """
+  expect_ledger(mixed_years, mixed_offers, ledger)
+}
+
+test "the chart states the terms that take effect, each under its own layer" with scenarios {
+  with_tool(() => {
+    write_file("years", mixed_years)
+    write_file("offers", mixed_offers)
+    expect run_command("years offers -o chart.svg") == CommandResult {}
+
+    chart = read_file("chart.svg") else panic("the chart was saved")
+    (umbrella, some(primary)) = chart.cut_text(">Primary<") else panic("Primary is in the legend")
+    expect umbrella.contains(">Drops down:") and not primary.contains("Drops down")
+    expect umbrella.contains(">Yearly deductible of $40.25:") and not primary.contains("Yearly ded")
+    expect primary.contains(">Deductible cap of $75.50:")
+      and not umbrella.contains("Deductible cap")
+  })
+}
+
+test "terms that change nothing leave the chart as it is without them" with scenarios {
+  with_tool(() => {
+    write_file(
+      "idle",
+      """
+        offer,layer,premium,deductible,limit,yearly_cap,drops_down,deductible_cap,yearly_deductible
+        Tower,Primary,20,10,90,120,yes,,0
+        Tower,Excess,5.50,100,500,,no,,0
+        """,
+    )
+    expect run_command("years idle") == run_command("years offers")
+  })
+}
+
+test "a deductible cap above the lowest layer is refused" with scenarios {
+  expect_refused(
+    "year,loss\n1,200\n2,\n",
+    "A,Excess,5,1000,5000,,300\nA,Primary,10,100,900,,\n",
+    "offers: in the offer 'A', 'Excess' has a deductible_cap, which only the lowest layer, 'Primary', may have",
+    header: "offer,layer,premium,deductible,limit,yearly_cap,deductible_cap\n",
+  )
+}
+
 test "an answer under drops_down that isn't yes or no is refused" with scenarios {
   expect_refused(
     "year,loss\n1,200\n2,\n",

@@ -62,6 +62,14 @@ fn changing_terms(offer: Offer, at: Int, currency: Str) -> List<Text> {
     )
   }
 
+  if layer.deductible_cap is some(cap) and layer.deductible > 0 {
+    sentences.push(
+      "Deductible cap of {money.exact(cap, currency)}: once the client has paid that much in a year "
+        + "of the first {money.exact(layer.deductible, currency)} of each loss, that part comes to "
+        + "this layer too, on top of any limit"
+    )
+  }
+
   if layer.yearly_deductible > 0 {
     sentences.push(
       "Yearly deductible of {money.exact(layer.yearly_deductible, currency)}: "

@@ -33,3 +33,11 @@ test "the legend gives a yearly deductible" {
     "Yearly deductible of £1,000.50: the client pays that much of what comes to this layer each year, before the layer pays anything",
   ]
 }
+
+test "the legend gives a deductible cap, unless there's no deductible" {
+  capped = Layer { ..layer("", 10, 90), deductible_cap: 25 }
+  expect changing_terms(Offer("", [capped]), 0, "£") == [
+    "Deductible cap of £25: once the client has paid that much in a year of the first £10 of each loss, that part comes to this layer too, on top of any limit",
+  ]
+  expect changing_terms(Offer("", [Layer { ..capped, deductible: 0 }]), 0, "£").is_empty()
+}
