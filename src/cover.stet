@@ -175,51 +175,63 @@ spec fn in_gaps(layers: [Layer], loss: Money) -> Int {
 // What the client has paid so far this year of one layer's deductibles.
 data Borne { deductible: Money = 0, yearly_deductible: Money = 0 }
 
-// Divides one loss, given what each layer has already paid this year, and adds to what the client
-// has borne at each.
-fn Offer.split_loss(self, loss: Amount, paid_earlier: [Money], edit borne: [Borne]) -> Shares {
-  require paid_earlier.size == @layers.size and borne.size == @layers.size
-  claim adds_up(result, loss.units)
-  claim result.paid.size == @layers.size
+// Divides one loss, and adds it to the year's shares so far and to what the client has borne at
+// each layer.
+fn Offer.add_loss(self, loss: Amount, edit shares: Shares, edit borne: [Borne]) {
+  require shares.paid.size == @layers.size and borne.size == @layers.size
+  claim every cents: Int {
+    if adds_up(old shares, cents) { adds_up(shares, cents + loss.units) }
+  }
+
+  claim shares.paid.size == @layers.size
   claim every at, layer in @layers {
     if is_plain(layer) {
-      result.paid[at].units == payment_due(layer, loss, paid_earlier[at])
+      shares.paid[at].units
+        == old shares.paid[at].units + payment_due(layer, loss, old shares.paid[at])
     }
   }
 
-  claim result.kept.uninsured.units == above_layers(@layers, loss)
+  claim shares.kept.uninsured.units == old shares.kept.uninsured.units + above_layers(@layers, loss)
   claim if @layers.all(layer => is_plain(layer)) {
-    result.kept.deductibles.units == in_gaps(@layers, loss)
-      and result.kept.cap_spent.units
-        == @layers.sum(layer => slice_of(layer, loss)) - result.paid.sum(paid => paid.units)
+    shares.kept.deductibles.units == old shares.kept.deductibles.units + in_gaps(@layers, loss)
   }
 
-  var kept = Kept {}, paid = List<Money>()
   var divided: Money = 0    // The loss is divided from the bottom up, and this is how far.
   var shortfall: Money = 0  // what the layers so far couldn't pay
   for at, layer in @layers {
     bottom = min(loss, layer.deductible)
     top = if layer.limit is some(limit) { min(loss, layer.deductible + limit) } else { loss }
-    slice = top - bottom
-    taken_over: Money = if layer.drops_down { within(layer.limit, slice, shortfall) } else { 0 }
-    below = bottom - divided  // the deductible, or the gap above the layer before
-    deductible = within(layer.deductible_cap, borne[at].deductible, below)
-    arrived = slice + taken_over + below - deductible
-    yearly_deductible = within(layer.yearly_deductible, borne[at].yearly_deductible, arrived)
-    due = arrived - yearly_deductible
-    payment = within(layer.yearly_cap, paid_earlier[at], due)
+    var due = top - bottom              // what has come to the layer
+    var deductibles = bottom - divided  // what the client pays here
 
-    borne[at].deductible += deductible
-    borne[at].yearly_deductible += yearly_deductible
-    kept.deductibles += deductible + yearly_deductible
-    shortfall += due - payment - taken_over
-    paid.push(payment)
+    if layer.drops_down {
+      taken_over = within(layer.limit, due, shortfall)
+      shortfall -= taken_over
+      due += taken_over
+    }
+
+    if layer.deductible_cap is some(cap) {
+      deductibles = within(cap, borne[at].deductible, bottom)
+      borne[at].deductible += deductibles
+      due += bottom - deductibles
+    }
+
+    if layer.yearly_deductible > 0 {
+      yearly = within(layer.yearly_deductible, borne[at].yearly_deductible, due)
+      borne[at].yearly_deductible += yearly
+      deductibles += yearly
+      due -= yearly
+    }
+
+    payment = within(layer.yearly_cap, shares.paid[at], due)
+    shares.kept.deductibles += deductibles
+    shortfall += due - payment
+    shares.paid[at] += payment
     divided = top
   }
 
-  kept.cap_spent = shortfall
-  kept.uninsured = loss - divided
-  Shares { kept, paid }
+  shares.kept.cap_spent += shortfall
+  shares.kept.uninsured += loss - divided
 }
 
 // As much of an amount as fits under a ceiling, some of which has been used. None is unlimited.
@@ -279,7 +291,7 @@ pub fn Offer.split_year(self, year: Year) -> Shares {
       shares.kept.cap_spent.units == @layers.sum(layer => over_cap(layer, year.losses[..done]))
     }
 
-    shares.add(@split_loss(loss, shares.paid, edit borne))
+    @add_loss(loss, edit shares, edit borne)
   }
 
   shares
@@ -295,13 +307,4 @@ spec fn yearly_due(layer: Layer, losses: [Amount]) -> Int {
 spec fn over_cap(layer: Layer, losses: [Amount]) -> Int {
   cap = layer.yearly_cap else return 0
   max(losses.sum(loss => slice_of(layer, loss)) - cap.units, 0)
-}
-
-fn Shares.add(edit self, more: Shares) {
-  require more.paid.size == @paid.size
-
-  @kept.deductibles += more.kept.deductibles
-  @kept.cap_spent += more.kept.cap_spent
-  @kept.uninsured += more.kept.uninsured
-  for at, payment in more.paid { @paid[at] += payment }
 }

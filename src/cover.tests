@@ -7,8 +7,11 @@ fn tower() -> Offer {
 
 // Divides a loss when the layers have paid this much, and the client nothing.
 fn Offer.split_after(self, loss: Amount, paid_earlier: [Money]) -> Shares {
+  var shares = Shares { kept: Kept {}, paid: paid_earlier }
   var borne = List.filled(@layers.size, Borne {})
-  @split_loss(loss, paid_earlier, edit borne)
+  @add_loss(loss, edit shares, edit borne)
+  for at, earlier in paid_earlier { shares.paid[at] -= earlier }
+  shares
 }
 
 test "a loss fills the layers from the bottom" {
