@@ -18,12 +18,7 @@ pub data Layer {
   deductible_cap: Ceiling? = none,  // the most that the client pays of the deductible in a year
 }
 
-// Whether the layer has none of the terms that change what comes to it as the year goes on.
-spec fn is_plain(layer: Layer) -> Bool {
-  not layer.drops_down and layer.yearly_deductible == 0 and layer.deductible_cap is none
-}
-
-// What a layer would pay of a loss if it had no yearly cap, in cents.
+// What a layer would pay of a loss if it had no yearly terms and didn't drop down, in cents.
 spec fn slice_of(layer: Layer, loss: Money) -> Int {
   excess = max(loss.units - layer.deductible.units, 0)
   if layer.limit is some(limit) { min(excess, limit.units) } else { excess }
@@ -140,6 +135,14 @@ pub fn Kept.total(self) -> Money { @deductibles + @cap_spent + @uninsured }
 // Who pays what. `paid` has an amount for each of an offer's layers.
 pub data Shares { kept: Kept, paid: List<Money> }
 
+spec fn cents_in(shares: Shares) -> Int {
+  kept = shares.kept
+  kept.deductibles.units
+    + kept.cap_spent.units
+    + kept.uninsured.units
+    + shares.paid.sum(paid => paid.units)
+}
+
 // Whether the shares come to exactly this many cents, with none of them negative.
 pub spec fn adds_up(shares: Shares, cents: Int) -> Bool {
   kept = shares.kept
@@ -147,17 +150,7 @@ pub spec fn adds_up(shares: Shares, cents: Int) -> Bool {
     and kept.cap_spent >= 0
     and kept.uninsured >= 0
     and (every paid in shares.paid { paid >= 0 })
-    and kept.deductibles.units
-        + kept.cap_spent.units
-        + kept.uninsured.units
-        + shares.paid.sum(paid => paid.units)
-      == cents
-}
-
-// What a layer pays of a loss when it has already paid `earlier` this year, in cents.
-spec fn payment_due(layer: Layer, loss: Money, earlier: Money) -> Int {
-  slice = slice_of(layer, loss)
-  if layer.yearly_cap is some(cap) { min(slice, max(cap.units - earlier.units, 0)) } else { slice }
+    and cents_in(shares) == cents
 }
 
 // The part of a loss that's beyond the reach of the layers, in cents.
@@ -172,33 +165,143 @@ spec fn in_gaps(layers: [Layer], loss: Money) -> Int {
   loss.units - above_layers(layers, loss) - layers.sum(layer => slice_of(layer, loss))
 }
 
-// What the client has paid so far this year of one layer's deductibles.
+// What the client has paid so far this year toward a layer's deductible cap and yearly deductible.
 data Borne { deductible: Money = 0, yearly_deductible: Money = 0 }
+
+// How much of each of a layer's yearly terms has been used, in cents.
+spec data Used { deductible_cap: Int, yearly_deductible: Int, yearly_cap: Int }
+
+spec fn used_at(at: Int, shares: Shares, borne: [Borne]) -> Used {
+  Used {
+    deductible_cap: borne[at].deductible.units,
+    yearly_deductible: borne[at].yearly_deductible.units,
+    yearly_cap: shares.paid[at].units,
+  }
+}
+
+// What has come to a layer and not become a shortfall: its yearly deductible, and then its
+// payments.
+spec fn taken(used: Used) -> Int { used.yearly_deductible + used.yearly_cap }
+
+// Whether no term has been overrun, and the layer has paid nothing before its yearly deductible.
+spec fn is_within_terms(layer: Layer, used: Used) -> Bool {
+  0 <= used.yearly_deductible <= layer.yearly_deductible.units
+    and used.yearly_cap >= 0
+    and (used.yearly_cap == 0 or used.yearly_deductible == layer.yearly_deductible.units)
+    and (if layer.yearly_cap is some(cap) { used.yearly_cap <= cap.units })
+    and (if layer.deductible_cap is some(cap) { 0 <= used.deductible_cap <= cap.units })
+}
+
+// The part of a loss's deductible that's past the deductible cap, in cents.
+spec fn waived(layer: Layer, loss: Money, before: Used) -> Int {
+  cap = layer.deductible_cap else return 0
+  max(before.deductible_cap + min(loss, layer.deductible).units - cap.units, 0)
+}
+
+// Whether a layer has taken these cents, as far as its cap allows. If it drops down, it may have
+// taken more.
+spec fn has_taken(layer: Layer, used: Used, cents: Int) -> Bool {
+  least = if layer.yearly_cap is some(cap) {
+    min(cents, layer.yearly_deductible.units + cap.units)
+  } else {
+    cents
+  }
+
+  if layer.drops_down { taken(used) >= least } else { taken(used) == least }
+}
+
+// Whether a layer took any waived deductible and its slice of a loss, and beyond the waived
+// deductible, no more than its limit.
+spec fn took_its_part(layer: Layer, loss: Money, before: Used, after: Used) -> Bool {
+  start = taken(before) + waived(layer, loss, before)
+  is_within_terms(layer, after)
+    and has_taken(layer, after, start + slice_of(layer, loss))
+    and (if layer.limit is some(limit) { taken(after) <= start + limit.units })
+    and (if layer.deductible_cap is some(cap) {
+      after.deductible_cap
+        == min(before.deductible_cap + min(loss, layer.deductible).units, cap.units)
+    })
+}
+
+// Whether a layer drops down, and could have taken more of a loss within its limit and its cap.
+spec fn had_room(layer: Layer, before: Used, after: Used) -> Bool {
+  layer.drops_down
+    and (if layer.limit is some(limit) { taken(after) - taken(before) < limit.units })
+    and (if layer.yearly_cap is some(cap) { after.yearly_cap < cap.units })
+}
+
+// What the client has kept as deductibles, apart from the yearly ones, in cents.
+spec fn kept_of_gaps(shares: Shares, borne: [Borne]) -> Int {
+  shares.kept.deductibles.units - borne.sum(part => part.yearly_deductible.units)
+}
 
 // Divides one loss, and adds it to the year's shares so far and to what the client has borne at
 // each layer.
 fn Offer.add_loss(self, loss: Amount, edit shares: Shares, edit borne: [Borne]) {
   require shares.paid.size == @layers.size and borne.size == @layers.size
-  claim every cents: Int {
-    if adds_up(old shares, cents) { adds_up(shares, cents + loss.units) }
-  }
-
+  proved require every at, layer in @layers { is_within_terms(layer, used_at(at, shares, borne)) }
   claim shares.paid.size == @layers.size
+  claim cents_in(shares) == cents_in(old shares) + loss.units
   claim every at, layer in @layers {
-    if is_plain(layer) {
-      shares.paid[at].units
-        == old shares.paid[at].units + payment_due(layer, loss, old shares.paid[at])
-    }
+    took_its_part(layer, loss, old used_at(at, shares, borne), used_at(at, shares, borne))
   }
 
   claim shares.kept.uninsured.units == old shares.kept.uninsured.units + above_layers(@layers, loss)
-  claim if @layers.all(layer => is_plain(layer)) {
-    shares.kept.deductibles.units == old shares.kept.deductibles.units + in_gaps(@layers, loss)
+  claim shares.kept.cap_spent >= old shares.kept.cap_spent
+  claim shares.kept.deductibles >= old shares.kept.deductibles
+  claim kept_of_gaps(shares, borne)
+    == old kept_of_gaps(shares, borne)
+      + in_gaps(@layers, loss)
+      - if @layers.size > 0 { waived(@layers[0], loss, old used_at(0, shares, borne)) } else { 0 }
+
+  // The client is only left with a shortfall if a cap is spent, and never with one that a layer
+  // which drops down had room for.
+  claim if shares.kept.cap_spent > old shares.kept.cap_spent {
+    (any at, layer in @layers { layer.yearly_cap == shares.paid[at] })
+      and every at, layer in @layers {
+        not had_room(layer, old used_at(at, shares, borne), used_at(at, shares, borne))
+      }
   }
 
   var divided: Money = 0    // The loss is divided from the bottom up, and this is how far.
   var shortfall: Money = 0  // what the layers so far couldn't pay
   for at, layer in @layers {
+    invariant shortfall >= 0 and 0 <= divided <= loss
+    invariant cents_in(shares) + shortfall.units == cents_in(old shares) + divided.units
+    invariant every later in at..@layers.size {
+      shares.paid[later] == old shares.paid[later] and borne[later] == old borne[later]
+    }
+
+    invariant every lower in 0..at {
+      took_its_part(
+        @layers[lower],
+        loss,
+        old used_at(lower, shares, borne),
+        used_at(lower, shares, borne),
+      )
+    }
+
+    invariant kept_of_gaps(shares, borne)
+      == old kept_of_gaps(shares, borne)
+        + divided.units
+        - @layers[..at].sum(lower => slice_of(lower, loss))
+        - if at > 0 { waived(@layers[0], loss, old used_at(0, shares, borne)) } else { 0 }
+
+    // A layer with room to spare has taken the whole shortfall, and the loss goes no higher.
+    invariant every lower in 0..at {
+      if had_room(
+        @layers[lower],
+        old used_at(lower, shares, borne),
+        used_at(lower, shares, borne),
+      ) {
+        shortfall == 0 and divided == loss
+      }
+    }
+
+    invariant if shortfall > 0 {
+      any lower in 0..at { @layers[lower].yearly_cap == shares.paid[lower] }
+    }
+
     bottom = min(loss, layer.deductible)
     top = if layer.limit is some(limit) { min(loss, layer.deductible + limit) } else { loss }
     var due = top - bottom              // what has come to the layer
@@ -245,13 +348,20 @@ pub fn Offer.split_year(self, year: Year) -> Shares {
   claim adds_up(result, year.total.units)
   claim result.paid.size == @layers.size
   claim every at, layer in @layers {
-    if is_plain(layer) { result.paid[at].units == yearly_due(layer, year.losses) }
+    due = yearly_due(layer, year.losses)
+    if layer.drops_down { result.paid[at].units >= due } else { result.paid[at].units == due }
+  }
+
+  claim if @layers.all(layer => not layer.drops_down or layer.yearly_deductible == 0) {
+    result.kept.deductibles.units
+      == year.losses.sum(loss => in_gaps(@layers, loss))
+        - @layers.sum(layer => yearly_waived(layer, year.losses))
+        + @layers.sum(layer => under_yearly_deductible(layer, year.losses))
   }
 
   claim result.kept.uninsured.units == year.losses.sum(loss => above_layers(@layers, loss))
-  claim if @layers.all(layer => is_plain(layer)) {
-    result.kept.deductibles.units == year.losses.sum(loss => in_gaps(@layers, loss))
-      and result.kept.cap_spent.units == @layers.sum(layer => over_cap(layer, year.losses))
+  claim if @layers.all(layer => not layer.drops_down) {
+    result.kept.cap_spent.units == @layers.sum(layer => over_cap(layer, year.losses))
   }
 
   // No insurer is shown paying more than it has agreed to.
@@ -280,31 +390,98 @@ pub fn Offer.split_year(self, year: Year) -> Shares {
   for done, loss in year.losses {
     invariant adds_up(shares, year.losses[..done].sum(earlier => earlier.units))
 
-    // Paying loss by loss comes to the same as capping the sum of the slices so far.
+    // Paying loss by loss comes to the same as applying the terms to the year's sums so far.
     invariant every at, layer in @layers {
-      if is_plain(layer) {
-        shares.paid[at].units == yearly_due(layer, year.losses[..done])
-      }
+      used = used_at(at, shares, borne)
+      is_within_terms(layer, used)
+        and has_taken(layer, used, yearly_part(layer, year.losses[..done]))
+        and if layer.deductible_cap is some(cap) {
+          used.deductible_cap == min(yearly_below(layer, year.losses[..done]), cap.units)
+        }
     }
 
-    invariant if @layers.all(layer => is_plain(layer)) {
-      shares.kept.cap_spent.units == @layers.sum(layer => over_cap(layer, year.losses[..done]))
-    }
+    invariant kept_of_gaps(shares, borne)
+      == year.losses[..done].sum(earlier => in_gaps(@layers, earlier))
+        - if @layers.size > 0 { yearly_waived(@layers[0], year.losses[..done]) } else { 0 }
 
     @add_loss(loss, edit shares, edit borne)
   }
 
+  prove @layers.sum(layer => yearly_waived(layer, year.losses))
+    == if @layers.size > 0 { yearly_waived(@layers[0], year.losses) } else { 0 }
+  prove every at, layer in @layers {
+    if not layer.drops_down or layer.yearly_deductible == 0 {
+      borne[at].yearly_deductible.units == under_yearly_deductible(layer, year.losses)
+    }
+  }
+
+  prove if @layers.all(layer => not layer.drops_down or layer.yearly_deductible == 0) {
+    borne.sum(part => part.yearly_deductible.units)
+      == @layers.sum(layer => under_yearly_deductible(layer, year.losses))
+  }
+
+  prove if @layers.all(layer => not layer.drops_down) {
+    shares.paid.sum(paid => paid.units) == @layers.sum(layer => yearly_due(layer, year.losses))
+  }
+
+  proof losses_divide(@layers, year.losses)
+  proof parts_divide(@layers, year.losses)
+
   shares
 }
 
-// What a layer owes for a whole year, in cents: its slices of the losses, up to its cap.
-spec fn yearly_due(layer: Layer, losses: [Amount]) -> Int {
-  slices = losses.sum(loss => slice_of(layer, loss))
-  if layer.yearly_cap is some(cap) { min(slices, cap.units) } else { slices }
+// The rest of these are a whole year's figures for one layer, in cents.
+spec fn yearly_slices(layer: Layer, losses: [Amount]) -> Int {
+  losses.sum(loss => slice_of(layer, loss))
 }
 
-// How far a layer's slices of a year's losses go beyond its cap, in cents.
+spec fn yearly_below(layer: Layer, losses: [Amount]) -> Int {
+  losses.sum(loss => min(loss.units, layer.deductible.units))
+}
+
+// How far what's below the deductible goes beyond the deductible cap.
+spec fn yearly_waived(layer: Layer, losses: [Amount]) -> Int {
+  cap = layer.deductible_cap else return 0
+  max(yearly_below(layer, losses) - cap.units, 0)
+}
+
+// What comes to the layer, apart from anything that it drops down to. The next three divide it.
+spec fn yearly_part(layer: Layer, losses: [Amount]) -> Int {
+  yearly_slices(layer, losses) + yearly_waived(layer, losses)
+}
+
+spec fn under_yearly_deductible(layer: Layer, losses: [Amount]) -> Int {
+  min(yearly_part(layer, losses), layer.yearly_deductible.units)
+}
+
+spec fn yearly_due(layer: Layer, losses: [Amount]) -> Int {
+  due = max(yearly_part(layer, losses) - layer.yearly_deductible.units, 0)
+  if layer.yearly_cap is some(cap) { min(due, cap.units) } else { due }
+}
+
 spec fn over_cap(layer: Layer, losses: [Amount]) -> Int {
   cap = layer.yearly_cap else return 0
-  max(losses.sum(loss => slice_of(layer, loss)) - cap.units, 0)
+  max(yearly_part(layer, losses) - layer.yearly_deductible.units - cap.units, 0)
+}
+
+proof fn losses_divide(layers: [Layer], losses: [Amount]) {
+  claim losses.sum(loss => loss.units)
+    == losses.sum(loss => in_gaps(layers, loss))
+      + losses.sum(loss => above_layers(layers, loss))
+      + layers.sum(layer => yearly_slices(layer, losses))
+
+  last = losses.last() else return
+  earlier = losses[..losses.size - 1]
+  losses_divide(layers, earlier)
+  prove layers.sum(layer => yearly_slices(layer, losses))
+    == layers.sum(layer => yearly_slices(layer, earlier))
+      + layers.sum(layer => slice_of(layer, last))
+}
+
+proof fn parts_divide(layers: [Layer], losses: [Amount]) {
+  claim layers.sum(layer => yearly_slices(layer, losses))
+      + layers.sum(layer => yearly_waived(layer, losses))
+    == layers.sum(layer => under_yearly_deductible(layer, losses))
+      + layers.sum(layer => yearly_due(layer, losses))
+      + layers.sum(layer => over_cap(layer, losses))
 }
