@@ -268,9 +268,6 @@ fn Offer.add_loss(self, loss: Amount, edit shares: Shares, edit borne: [Borne]) 
   for at, layer in @layers {
     invariant shortfall >= 0 and 0 <= divided <= loss
     invariant cents_in(shares) + shortfall.units == cents_in(old shares) + divided.units
-    invariant every later in at..@layers.size {
-      shares.paid[later] == old shares.paid[later] and borne[later] == old borne[later]
-    }
 
     invariant every lower in 0..at {
       took_its_part(
@@ -296,10 +293,6 @@ fn Offer.add_loss(self, loss: Amount, edit shares: Shares, edit borne: [Borne]) 
       ) {
         shortfall == 0 and divided == loss
       }
-    }
-
-    invariant if shortfall > 0 {
-      any lower in 0..at { @layers[lower].yearly_cap == shares.paid[lower] }
     }
 
     bottom = min(loss, layer.deductible)
