@@ -459,3 +459,39 @@ test "only an offer's lowest layer may have a deductible cap, whatever the order
       "in the offer 'A', 'L{capped}' has a deductible_cap, which only the lowest layer, 'L0', may have"
     }
 }
+
+test "each optional term is read into its own layer, whichever columns there are and wherever" (
+  drops_down: Bool,
+  deductible_cap: Cap?,
+  yearly_deductible: u32,
+  places: [u8; 3],
+) {
+  var cells: List<List<Text>> = [
+    ["offer", "layer", "premium", "deductible", "limit", "yearly_cap"],
+    ["a", "2", "0", "20", "5", ""],
+    ["a", "1", "0", "10", "5", ""],
+  ]
+  var expected = [layer("1", 10, 5), layer("2", 20, 5)]
+  var columns = List<(Text, Text, Text)>()
+  if each(false, true) {
+    columns.push(("drops_down", if drops_down { "yes" } else { "no" }, ""))
+    expected[1].drops_down = drops_down
+  }
+
+  if each(false, true) {
+    expected[0].deductible_cap = deductible_cap.map(cap => cents(cap))
+    columns.push(("deductible_cap", "", cell_of(expected[0].deductible_cap)))
+  }
+
+  if each(false, true) {
+    expected[1].yearly_deductible = cents(yearly_deductible)
+    columns.push(("yearly_deductible", cell_of(expected[1].yearly_deductible), ""))
+  }
+
+  for at, (name, upper, lower) in columns {
+    place = Int(places[at]) % (cells[0].size + 1)
+    for row, cell in [name, upper, lower] { cells[row].insert(place, cell) }
+  }
+
+  expect read_offers(table_of(cells, 0))[0].layers == expected
+}

@@ -27,7 +27,8 @@ pub fn Case.costs(self, offer: Offer) -> List<Int> {
 // The amounts are small, so that ties, zeros and spent caps are common.
 pub type Small = Int where 0 <= it <= 40
 pub type Positive = Small where it > 0
-pub data Terms { premium: Small, gap: Small, limit: Positive, cap: Positive? }
+pub data Terms { premium: Small, gap: Small, limit: Positive, cap: Positive?, changing: Changing? }
+pub data Changing { drops_down: Bool, yearly_deductible: Small, deductible_cap: Positive? }
 
 pub data Sketch { years: List<List<u8>>, offers: List<List<Terms>> }
   where 1 <= years.size <= 60 and 1 <= offers.size <= 4
@@ -46,6 +47,14 @@ pub fn Sketch.case(self) -> Case {
       cap = terms.cap.map(cap => dollars(cap))
       deductible = dollars(reach + terms.gap)
       layers.push(layer("L{at}", deductible, dollars(terms.limit), cap, dollars(terms.premium)))
+      if terms.changing is some(changing) {
+        layers[at].drops_down = changing.drops_down
+        layers[at].yearly_deductible = dollars(changing.yearly_deductible)
+        if at == 0 {
+          layers[at].deductible_cap = changing.deductible_cap.map(most => dollars(most))
+        }
+      }
+
       reach += terms.gap + terms.limit
     }
 

@@ -393,6 +393,24 @@ fn payments(offer: Offer, year: Year) -> List<(Text, Int)> {
   payments
 }
 
+// A layer's entry runs from its name to the next swatch.
+fn check_changing_terms(panel: Panel, offer: Offer, at: Int) {
+  layer = offer.layers[at]
+  rest = panel.shapes[find_text(panel, layer.name)..]
+  entry = rest[..rest.find_where(shape => shape.tag == "rect") else panic("the client comes last")]
+  words = entry.map(shape => shape.text).join(" ")
+
+  expect words.contains("Drops down")
+    == (layer.drops_down and offer.layers[..at].any(lower => lower.yearly_cap is not none))
+  for (term, amount) in [
+    ("Deductible cap", if layer.deductible > 0 { layer.deductible_cap else 0 } else { 0 }),
+    ("Yearly deductible", layer.yearly_deductible),
+  ] {
+    expect words.contains(term) == (amount > 0)
+    expect words.contains("{term} of {exact(amount, "$")}:") == (amount > 0)
+  }
+}
+
 // Checks the legend's figures for the worst year, and returns each payer's color.
 fn check_legend(panel: Panel, offer: Offer, worst: Year) -> List<Text> {
   expect panel.figure_beside(panel.shapes[find_text(panel, "Worst year ({worst.name})")])
@@ -407,6 +425,8 @@ fn check_legend(panel: Panel, offer: Offer, worst: Year) -> List<Text> {
       " {layer.name} {limit} of each loss above {exact(layer.deductible, "$")}, {cap} year"
     )
   }
+
+  for at in 0..offer.layers.size { check_changing_terms(panel, offer, at) }
 
   var colors = List<Text>()
   for (name, cents) in payments(offer, worst) {
@@ -499,6 +519,23 @@ test "each bar is shaded by who pays in the years that it stands over" {
 }
 
 test "the bars are right for any small tables" (sketch: Sketch) { check_payers(sketch.case()) }
+
+// Dropping down is the only way for a layer to pay more than it would with nothing below it.
+test "the chart never says that no layer drops down when one has" (sketch: Sketch) {
+  case = sketch.case()
+  panels = case.panels()
+  words = panels[panels.size - 1].all("text").map(text => text.text).join(" ")
+  denies_dropping = words.contains("no higher layer drops down")
+  expect denies_dropping == not panels.any(panel => panel.says("Drops down"))
+  if not denies_dropping { return }
+
+  for offer in case.offers {
+    for year in case.years {
+      expect offer.split_year(year).paid
+        == offer.layers.map(layer => Offer("", [layer]).split_year(year).paid[0])
+    }
+  }
+}
 
 test "each plot ends at the number of years, and is gray from the tenth worst" {
   year_count = each(1, 10, 11, 3000)
