@@ -7,18 +7,26 @@ import os
 import random
 import re
 import subprocess
-from collections import Counter
+from collections import Counter, namedtuple
 from itertools import permutations
 from xml.etree import ElementTree
 
-# Each layer is (name, premium, deductible, limit, yearly cap), in cents. None is unlimited.
+# Amounts are in cents, and None is an empty cell. An offer's layers run from the lowest up.
+TERMS = ["premium", "deductible", "limit", "yearly_cap", "deductible_cap", "yearly_deductible"]
+Layer = namedtuple("Layer", ["name", *TERMS, "drops_down"], defaults=[None] * 7)
 OFFERS = {
-    "Low": [("Primary", 900_000, 50_000, 950_000, 2_000_000)],
+    "Low": [Layer("Primary", 900_000, 50_000, 950_000, 2_000_000)],
     "Tower & <Co>": [
-        ("Primary", 500_001, 250_000, 750_000, 1_500_033),
-        ("Excess", 600_000, 2_000_000, None, 90_000_000),
+        Layer("Primary", 500_001, 250_000, 750_000, 1_500_033),
+        Layer("Excess", 600_000, 2_000_000, None, 90_000_000),
     ],
     "None": [],
+    "Changing": [
+        Layer("Primary", 700_000, 100_000, 400_000, 900_000, deductible_cap=250_001, yearly_deductible=30_000),
+        Layer("First", 200_000, 500_000, 300_000, 700_000, drops_down="yes"),
+        Layer("Second", 100_000, 900_000, 600_000, 800_000, yearly_deductible=150_050, drops_down="no"),
+        Layer("Umbrella", 150_000, 1_500_000, 1_000_000, 3_000_000, yearly_deductible=70_000, drops_down="yes"),
+    ],
 }
 
 
@@ -37,10 +45,10 @@ def write_tables(year_count):
         for year, losses in years.items():
             file.writelines(f"{year},{dollars(loss)}\n" for loss in losses or [None])
     with open("offers.csv", "w") as file:
-        file.write("offer,layer,premium,deductible,limit,yearly_cap\n")
+        file.write(",".join(["offer", "layer", *TERMS, "drops_down"]) + "\n")
         for offer, layers in OFFERS.items():
-            for name, *terms in layers or [("", None, None, None, None)]:
-                file.write(",".join([offer, name, *map(dollars, terms)]) + "\n")
+            for name, *terms, drops_down in layers or [Layer("")]:
+                file.write(",".join([offer, name, *map(dollars, terms), drops_down or ""]) + "\n")
     return years
 
 
@@ -50,26 +58,68 @@ def run(*options):
 
 
 def payout(layer, losses):
-    _, _, deductible, limit, cap = layer
+    _, _, deductible, limit, cap, *_ = layer
     excesses = [loss - deductible for loss in losses if loss > deductible]
     total = sum(excess if limit is None else min(excess, limit) for excess in excesses)
     return total if cap is None else min(total, cap)
-
-
-def cost(layers, losses):
-    return sum(losses) + sum(layer[1] - payout(layer, losses) for layer in layers)
 
 
 def kept(layers, losses):
     """What the client keeps, by the ledger's name for each part. The layers run from the lowest up."""
     parts = {"deductibles": 0, "cap spent": 0}
     reach = 0
-    for name, premium, deductible, limit, cap in layers:
+    for name, premium, deductible, limit, cap, *_ in layers:
         parts["deductibles"] += sum(min(loss, deductible) - min(loss, reach) for loss in losses)
         uncapped = payout((name, premium, deductible, limit, None), losses)
         parts["cap spent"] += 0 if cap is None else max(uncapped - cap, 0)
         reach = math.inf if limit is None else deductible + limit
     return parts | {"uninsured": sum(loss - reach for loss in losses if loss > reach)}
+
+
+def replay(layers, losses):
+    """What each part pays, by README.md's five steps for each loss at each layer."""
+    parts = Counter()
+    deductible_left = layers[0].deductible_cap or math.inf
+    yearly_left = {layer.name: layer.yearly_deductible or 0 for layer in layers}
+    for loss in losses:
+        shortfall = reach = 0
+        for layer in layers:
+            limit = layer.limit or math.inf
+            comes = min(max(loss - layer.deductible, 0), limit)
+
+            if layer.drops_down == "yes":
+                taken = min(shortfall, limit - comes)
+                comes, shortfall = comes + taken, shortfall - taken
+
+            below = min(loss, layer.deductible) - min(loss, reach)
+            if layer is layers[0]:
+                waived = max(below - deductible_left, 0)
+                comes, below = comes + waived, below - waived
+                deductible_left -= below
+
+            yearly = min(comes, yearly_left[layer.name])
+            yearly_left[layer.name] -= yearly
+            parts["deductibles"] += below + yearly
+
+            paid = min(comes - yearly, (layer.yearly_cap or math.inf) - parts[layer.name])
+            parts[layer.name] += paid
+            shortfall += comes - yearly - paid
+            reach = layer.deductible + limit
+        parts["cap spent"] += shortfall
+        parts["uninsured"] += max(loss - reach, 0)
+    return parts
+
+
+def shares(layers, losses):
+    """What each part pays. Without terms that change, a year's sums are enough to say."""
+    if any(layer.drops_down or layer.deductible_cap or layer.yearly_deductible for layer in layers):
+        return replay(layers, losses)
+    return kept(layers, losses) | {layer.name: payout(layer, losses) for layer in layers}
+
+
+def cost(layers, losses):
+    parts = shares(layers, losses)
+    return sum(losses) + sum(layer.premium - parts[layer.name] for layer in layers)
 
 
 def check_ledger(years):
@@ -86,11 +136,8 @@ def check_ledger(years):
         assert row["one_in"] == dollars(100 * len(years) // ranks[row["year"]]), row
         assert row["losses"] == dollars(sum(losses)), row
         assert row["cost_with_premiums"] == dollars(cost(layers, losses)), row
-        if row["payer"] == "insurer":
-            [layer] = [layer for layer in layers if layer[0] == row["part"]]
-            assert row["pays"] == dollars(payout(layer, losses)), row
-        else:
-            assert row["pays"] == dollars(kept(layers, losses)[row["part"]]), row
+        assert row["payer"] == ("insurer" if any(layer.name == row["part"] for layer in layers) else "client"), row
+        assert row["pays"] == dollars(shares(layers, losses)[row["part"]]), row
     assert dict(paid) == {(year, offer): sum(years[year]) for year in years for offer in OFFERS}
 
 
@@ -133,7 +180,8 @@ def check_worst_bars(years, chart):
 
     assert len(stacks) == 2 * len(OFFERS)
     for at, stack in enumerate(stacks):
-        payouts = [payout(layer, worst) for layer in list(OFFERS.values())[at // 2]]
+        layers = list(OFFERS.values())[at // 2]
+        payouts = [shares(layers, worst)[layer.name] for layer in layers]
         whole = sum(height for _, height in stack)
         drawn = [height / whole for is_insurer, height in stack if is_insurer]
         for share, paid in zip(drawn, filter(None, payouts), strict=True):
