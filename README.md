@@ -41,12 +41,41 @@ A layer pays the part of each loss above its `deductible`, up to its `limit`, un
 - A comma that leaves a row that looks right. `1,12,500` under `year,loss,note` is a loss of 12 with the note 500, and `A,P,12,500,100,1000` is a layer with a premium of 12.
 - An exponent. `1e+05` is 100000, and `1.23457E+11` is taken as exact, though a spreadsheet has probably rounded it.
 
+## Terms that change as the year goes on
+The offers may have three more columns, in any place. An empty cell means that the layer lacks the term.
+- `drops_down` is `yes` if the layer also takes what layers below it can't pay once their yearly caps are spent. Otherwise it's `no`.
+- `deductible_cap` is the most that the client pays of the lowest layer's deductible in a year. It's refused on any other layer, or if it's zero.
+- `yearly_deductible` is what the client pays each year, of what comes to this layer, before the layer pays anything.
+
+Every term starts each year whole. Each loss goes up through the layers with its own *shortfall*, which starts at 0. At each layer:
+1. Its own slice comes to it.
+2. If it drops down, it also takes as much of the shortfall as fits in what its slice leaves of its limit, even if the loss doesn't reach it.
+3. With a deductible cap, the client pays what's below the deductible until it has paid that cap. The rest comes to the layer, on top of its limit.
+4. Of all that has come to the layer, the client pays whatever remains of the yearly deductible. This counts toward neither cap.
+5. The layer pays the rest, up to what remains of its yearly cap. What it can't pay joins the shortfall.
+
+The shortfall left at the top is the client's, under "cap spent", and what it pays in 3 and 4 is under "deductibles". Take this offer, in a year with losses of 400, 300 and 800:
+
+    offer,layer,premium,deductible,limit,yearly_cap,drops_down,deductible_cap,yearly_deductible
+    Tower,Primary,50,100,400,500,,150,
+    Tower,Umbrella,20,500,600,2000,yes,,40
+
+| Loss | Deductibles | Primary | Umbrella | Cap spent | Why |
+|-:|-:|-:|-:|-:|-|
+| 400 | 100 | 300 | 0 | 0 | Primary pays its slice. |
+| 300 | 90 | 200 | 10 | 0 | The client reaches the deductible cap with 50, so 250 comes to Primary, which has 200 left. Umbrella takes the shortfall of 50, of which the client pays the yearly deductible of 40. |
+| 800 | 0 | 0 | 600 | 200 | 500 comes to Primary, which is spent. Umbrella's own slice is 300, so its limit has room for 300 of that shortfall. |
+
+**The order of a year's rows can now matter,** since its losses happen in that order. With the 800 first, Primary still has its cap for the one loss that's too large for Umbrella's limit, and the client keeps 190 in place of 390. So list each year's losses as they happen, and don't sort them by size. The order changes no figure of an offer in which no layer drops down.
+
 ## How far to trust it
 **Proved,** for any years and offers once they've been read:
 - The client's and the layers' shares add up to each loss, and to each year, to the cent. None is negative.
-- A layer pays exactly its slice of each loss until its yearly cap is spent, and never more than the cap. It pays something in any year with a loss above its deductible.
-- The client's share is divided exactly. "Uninsured" is what's above the highest layer, "cap spent" is what the layers would have paid but for their caps, and "deductibles" is the rest. A year has nothing under "cap spent" unless a layer has paid its whole cap.
-- Layers are refused as an offer just when two of them overlap or their premiums pass 10^15, whatever their order.
+- No layer pays more than its yearly cap, or more of a loss than its limit plus what a deductible cap passes to it. Unless it has a yearly deductible, it pays something in any year with a loss above its deductible.
+- A layer that doesn't drop down pays exactly its slice of each loss and what a deductible cap passes to it, after any yearly deductible, until its yearly cap is spent. One that drops down pays at least that in a year.
+- The client is never left with a shortfall from a loss while a layer that drops down has room in both its limit and its yearly cap. What the client pays of a loss as that layer's yearly deductible takes up room in its limit.
+- "Uninsured" is exactly what's above the highest layer, and a year has nothing under "cap spent" unless a layer has paid its whole cap. Where no layer drops down, "cap spent" is exactly what the layers would have paid but for their caps, and "deductibles" is the rest.
+- Layers are refused as an offer just when two of them overlap, one above the lowest has a deductible cap, or their premiums pass 10^15, whatever their order.
 - Ranking the years loses and repeats none, and puts them in order of their total losses. Grouping them into bars puts each in exactly one.
 - An offer's cost is its premiums plus what the client keeps, and its average is right to the nearest cent.
 - The crossovers that are found are exactly the places where one offer's ranked cost goes below another's, each once, from ordinary years to rare.
@@ -58,8 +87,9 @@ The proofs start after the tables have been read, and stop at the figures. They 
 **Checked on every run:** no year or tick is placed beyond the end of the rarity axis, and no sum of money overflows.
 
 **Only tested:**
-- **Reading the tables,** and refusing their other mistakes, which include rows of totals, columns of weights, and a limit or a cap of zero. Generated tables are read back with their rows and columns in different orders, and their names spelled in different ways.
-- **The picture.** src/chart/picture.tests reads the finished SVG by its own labels and legends, for generated tables and for samples of up to 2,000 years. It measures every cost line, ring, flag and shaded band against the proved shares, to a hundredth of a pixel, except that a step or a ring may be merged with one about a pixel to its side. It also checks the legends and the sentences. Latin, Greek and Cyrillic names are tested to fit the page in Arial's widths. Other scripts and typefaces aren't.
+- **The exact shares where a layer drops down:** that a year's losses are taken in order, and that the lowest layer with room takes a shortfall first. Generated offers with all three terms are compared with a model that goes cent by cent.
+- **Reading the tables,** and refusing their other mistakes, which include rows of totals, columns of weights, a limit or a cap of zero, and anything but yes or no under `drops_down`. Generated tables are read back with their rows and columns in different orders, and their names spelled in different ways.
+- **The picture.** src/chart/picture.tests reads the finished SVG by its own labels and legends, for generated tables and for samples of up to 2,000 years. It measures every cost line, ring, flag and shaded band against the proved shares, to a hundredth of a pixel, except that a step or a ring may be merged with one about a pixel to its side. It also checks the legends, the sentences and what the footnote says of dropping down. Latin, Greek and Cyrillic names are tested to fit the page in Arial's widths. Other scripts and typefaces aren't.
 - **That no line is hidden.** For up to six generated offers that are alike or close, the tests work out which color ends up on top. They find each offer's in every shared stretch with 3 pixels for each offer, and at least every 40 pixels along it.
 - **The ledger.** A script compares every figure in the built program's ledger with a separate model's, for up to 10,000 years. It checks the chart's sentences and worst bars for up to 250,000.
 - **The rest:** the order of years that tie, the warning about skipped years, the exit codes and saving the output.
