@@ -202,7 +202,8 @@ fn draw_legend(
       money.exact(amounts[at], currency),
       :body,
     )
-    for detail in part.details {
+    for index, detail in part.details {
+      if index > 0 { y += 4.0 }
       y = canvas.paragraph(legend_left + 20.0, page_right, y, detail, :note)
     }
   }
