@@ -1,7 +1,7 @@
 # Notes
 
 ## Open questions
-None.
+- What should `--at` do with a rarity beyond the number of years, such as 1 in 1,000 from 500 years? The ticket takes any number from 1 up, but no line stands there, so rules 3 and 10 allow no cost. For now the whole run is refused as a wrong option, and the message gives the number of years. It could instead give the other rarities, with a warning.
 
 ## Rules that must always hold
 1. What I keep and what the insurers pay add up to every loss, to the cent, and nobody's share is negative.
@@ -13,6 +13,7 @@ None.
 7. With up to six offers, no offer's line is hidden by the others, and each stands at its true costs.
 8. I'm never left with a shortfall that a higher layer which drops down had room for, in both its limit and its yearly cap.
 9. Nothing on the chart is untrue of an offer's terms.
+10. A cost that's given for a rarity is where that offer's line stands there, to the cent, premiums included.
 
 ## Other rules
 - What a layer can't pay of a loss because its yearly cap is spent is a shortfall. Higher layers that drop down take it, lowest first, each as far as its own slice leaves room in its limit. The client keeps the rest, under "cap spent". No layer drops down into a deductible or a gap.
@@ -24,6 +25,9 @@ None.
 - A row with no layer is refused if it has anything under `drops_down`, `deductible_cap` or `yearly_deductible`, even `no` or 0.
 - Who pays is ranked by each year's total losses, so every offer is shown on the same years. Each offer's cost is ranked by that cost, so two offers' 1-in-100 costs may come from different years.
 - N years support 1 in N. The k-th worst year is 1 in N/k, and nothing is extrapolated.
+- An offer's cost at 1 in T is that of the rarest year on its line that's no rarer than 1 in T. So at a year's own rarity, where the line steps up, it's the top of the step.
+- `--at` takes one to eight different whole numbers, in digits alone, with no 0 in front and only commas between them. Any other list is refused before the tables are read. If `--at` is given twice, the last counts, as with the other options.
+- A chosen rarity's upright line runs behind the cost lines and the flags. Its label is above them, just left of the line, and is raised where it would meet another. 1 is labeled "1 in 1".
 - A row that only might have a comma in an amount, and an amount with an exponent, are read as they stand, so rule 6 doesn't catch them. README.md has examples.
 - An amount, a year's total losses and an offer's total premiums can each be at most 10^15, so that cents fit in 64 bits. A negative amount or a fraction of a cent is refused.
 - Names of columns, years, offers and layers are compared without regard to case, to spaces around them, to the kind or number of spaces between their words, or to marks that can't be seen. A name with nothing to see is no name. A space in a column's name counts as an underscore.
