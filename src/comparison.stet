@@ -1,6 +1,7 @@
 // Every offer, tried on every year. The chart and the ledger both take their figures from here.
 import ./cover { Offer, Shares, adds_up }
 import ./money { Money }
+import ./rarity
 import ./years { Year, mildest_first }
 
 // How one offer does. `shares` has an entry for each of the comparison's years, in their order.
@@ -27,6 +28,23 @@ pub fn Outcome.average_cost(self) -> Money {
   var cents: i128 = 0
   for cost in @costs { cents += cost.units }
   Money.units(Int((cents + @costs.size / 2) / @costs.size))
+}
+
+// The cost at 1 in `one_in`. Between two years' rarities, it's the more ordinary year's.
+pub fn Outcome.cost_at(self, one_in: Int) -> Money {
+  require 1 <= one_in <= @costs.size
+
+  // The k-th costliest of N years is 1 in N / k, and its cost holds until the next one's rarity.
+  claim every rank in 1..=@costs.size {
+    if (rank - 1) * one_in < @costs.size <= rank * one_in { result == @costs[@costs.size - rank] }
+  }
+
+  // The client is neither lulled nor alarmed: fewer than 1 year in `one_in` costs more, and at
+  // least 1 in `one_in` costs this much or more.
+  claim @costs.count(cost => cost > result) * one_in < @costs.size
+  claim @costs.count(cost => cost >= result) * one_in >= @costs.size
+
+  @costs[rarity.position_at(one_in, @costs.size)]
 }
 
 // What a year costs the client: the losses that it keeps, and the premiums.

@@ -18,6 +18,22 @@ test "costs include the premiums, and are ranked by what the client pays" {
   expect outcome.average_cost() == 18.33
 }
 
+test "between two years' rarities, the cost is the more ordinary year's" {
+  outcome = compare([30, 100, 10, 80, 50, 20, 90, 40, 70, 60], [offer(0.01, 100)]).outcomes[0]
+  expect List.filled_by(10, at => outcome.cost_at(at + 1))
+    == [10.01, 60.01, 70.01, 80.01, 90.01, 90.01, 90.01, 90.01, 90.01, 100.01]
+}
+
+test "the cost at a rarity isn't that of the year whose losses are that rare" {
+  years = [year("one large", [100]), year("many small", [10, 10, 10]), year("quiet", [])]
+  expect Comparison(years, [offer(5, 10)]).outcomes[0].cost_at(3) == 35
+}
+
+test "years that tie, and a single year, have a cost at each rarity that they support" {
+  expect compare([7, 0, 7, 7], [offer(5, 10)]).outcomes[0].cost_at(each(2, 3, 4)) == 12
+  expect compare([7], [offer(5, 10)]).outcomes[0].cost_at(1) == 12
+}
+
 test "the average of the largest costs doesn't overflow" {
   most: Amount = 1_000_000_000_000_000
   expect compare(List.filled(100, most), [offer(most, most)]).outcomes[0].average_cost()

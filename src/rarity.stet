@@ -11,6 +11,15 @@ pub fn Rarity.at(position: Int, year_count: Int) -> Rarity {
   Rarity { year_count, rank: year_count - position }
 }
 
+// The position of the rarest year that's no rarer than 1 in `one_in`, counting from the mildest.
+pub fn position_at(one_in: Int, year_count: Int) -> Int {
+  require 1 <= one_in <= year_count
+  claim 0 <= result < year_count
+  claim (year_count - result - 1) * one_in < year_count <= (year_count - result) * one_in
+
+  year_count - year_count.ceil_div(one_in)
+}
+
 pub type Hundredths = Decimal(2)
 
 // The T of "1 in T". It's rounded down, so that no year is called rarer than it is.
