@@ -34,6 +34,19 @@ pub fn write<E>(comparison: Comparison, add: fn([u8]) fails E) {
   }
 }
 
+// A short table in place of the ledger, with a row for each offer at each of these rarities.
+pub fn costs_at(comparison: Comparison, one_ins: [Int]) -> Text {
+  var writer = csv.Writer.for_people(',', line_ending: :lf)
+  writer.write_row(["one_in", "offer", "cost_with_premiums"])
+  for one_in in one_ins {
+    for outcome in comparison.outcomes {
+      writer.write_row(["{one_in}", outcome.offer.name, outcome.cost_at(one_in).text()])
+    }
+  }
+
+  writer.take_text()
+}
+
 fn payments(offer: Offer, shares: Shares) -> List<(Text, Text, Money)> {
   var rows: List<(Text, Text, Money)> = [
     ("client", "deductibles", shares.kept.deductibles),

@@ -3,6 +3,7 @@ import cli
 import io
 import system
 import ./chart/page
+import ./choice { Choice }
 import ./comparison { Comparison }
 import ./input
 import ./ledger
@@ -18,6 +19,9 @@ data Options {
   title: Text = "Who pays in bad years",  // the chart's title
   currency: Text = "$",  // what the chart puts before each amount
   csv: Bool,  // write every year's figures as CSV, in place of the SVG chart
+  // give each offer's cost at 1 in each of these, as in --at 10,100,250. With --csv, write just
+  // those costs
+  at: Choice?,
 }
 
 Options is cli.Cli {
@@ -25,7 +29,8 @@ Options is cli.Cli {
   offers as "OFFERS",
   out as "-o --out FILE",
   title as "--title TEXT",
-  currency as "--currency SIGN"
+  currency as "--currency SIGN",
+  at as "--at RARITIES"
 }
 
 data Failure { exit_code: u8, message: Text }
@@ -56,6 +61,18 @@ fn refuse_to_overwrite_input(out: cli.File, options: Options) {
   }
 }
 
+// No line stands beyond 1 in the number of years, so there's no cost there to give.
+fn refuse_rarities_beyond(year_count: Int, one_ins: [Int]) {
+  claim fails == one_ins.any(one_in => one_in > year_count)
+
+  if one_ins.first_where(one_in => one_in > year_count) is some(one_in) {
+    message = "--at asks for 1 in {one_in.with_commas()}, but "
+      + "{year_count.with_noun("year", "years")} can show nothing rarer than "
+      + "1 in {year_count.with_commas()}"
+    fail Failure { exit_code: cannot_start, message }
+  }
+}
+
 fn run(options: Options) {
   if options.out is some(out) { refuse_to_overwrite_input(out, options) }
   years = read_table(options.years, text => input.read_years(text))
@@ -67,10 +84,14 @@ fn run(options: Options) {
     )
   }
 
+  one_ins = options.at?.one_ins else []
+  refuse_rarities_beyond(years.size, one_ins)
   comparison = Comparison(years, offers)
 
   io.save_or_print(options.out?.path(), add => {
-    if options.csv {
+    if options.csv and options.at is not none {
+      add(ledger.costs_at(comparison, one_ins))
+    } else if options.csv {
       ledger.write(comparison, add)
     } else {
       add(page.svg(comparison, options.title, options.currency))

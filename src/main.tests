@@ -384,6 +384,110 @@ test "an answer under drops_down that isn't yes or no is refused" with scenarios
   )
 }
 
+const ten_years = "year,loss\n1,\n2,40\n3,1100.50\n4,100\n5,\n6,250\n7,700\n8,20\n9,400\n"
+  + "10,150\n10,150\n10,150\n10,150\n"
+
+const low_and_high = offers_header + "Low,Primary,80,50,950,\nHigh,Primary,40,300,2000,\n"
+
+fn expect_costs(years: Str, offers: Str, list: Str, rows: Str) {
+  with_tool(() => {
+    write_file("years", years)
+    write_file("offers", offers)
+    expect run_command("years offers --at {list} --csv")
+      == CommandResult { stdout: "one_in,offer,cost_with_premiums\n{rows}\n" }
+  })
+}
+
+test "--at with --csv gives each offer's cost at each rarity" with scenarios {
+  rows = """
+    2,Low,130.00
+    2,High,290.00
+    5,Low,230.50
+    5,High,340.00
+    10,Low,280.00
+    10,High,640.00
+    """
+  expect_costs(ten_years, low_and_high, "2,5,10", rows)
+}
+
+test "the costs go from ordinary to rare, whatever the order of the list" with scenarios {
+  years = "year,loss\n1,500\n2,\n3,90.25\n3,10\n4,1300\n5,60\n6,220\n7,700\n7,700\n"
+  offers = """
+    offer,layer,premium,deductible,limit,yearly_cap,deductible_cap,drops_down
+    "Tower, as quoted",Primary,50,100,400,500,150,
+    "Tower, as quoted",Umbrella,20,500,600,2000,,yes
+    No insurance,,,,,,,
+    """
+  rows = """
+    1,"Tower, as quoted",70.00
+    1,No insurance,0.00
+    2,"Tower, as quoted",170.00
+    2,No insurance,220.00
+    3,"Tower, as quoted",170.25
+    3,No insurance,500.00
+    6,"Tower, as quoted",220.00
+    6,No insurance,1300.00
+    7,"Tower, as quoted",370.00
+    7,No insurance,1400.00
+    """
+  expect_costs(years, offers, "6,1,3,7,2", rows)
+}
+
+test "1 in 1,000 of 1,001 years is the second costliest, and has no comma" with scenarios {
+  // The losses are 1 to 1,000, out of order, and the last year has none.
+  var years = "year,loss\n"
+  for at in 0..1000 { years.add("{at + 1},{10 * (at % 100 + 1) - at / 100}\n") }
+  years.add("1001,\n")
+  rows = """
+    100,Cover,102.50
+    100,Bare,990.00
+    1000,Cover,111.50
+    1000,Bare,999.00
+    1001,Cover,112.50
+    1001,Bare,1000.00
+    """
+  offers = offers_header + "Cover,Primary,12.50,0,900,\nBare,,,,,\n"
+  expect_costs(years, offers, "1000,100,1001", rows)
+}
+
+test "a name in the costs isn't run as a formula either" with scenarios {
+  expect_costs(years_csv, offers_header + "=1+1,,,,,\n", "2", `"2","'=1+1","800.01"`)
+}
+
+// Expects the same refusal of the chart and of the table, and the last output to be left alone.
+fn expect_list_refused(list: Str, message: Str) {
+  with_tool(() => {
+    write_file("years", ten_years)
+    write_file("offers", low_and_high)
+    write_file("out", "earlier")
+    for options in ["", " --csv", " -o out", " --csv -o out"] {
+      expect run_command("years offers --at {list}{options}") == refusal(2, message)
+    }
+
+    expect read_file("out") == "earlier"
+  })
+}
+
+test "a list of rarities in any other form is a wrong option" with scenarios {
+  list = each("2,05", "2.5", "5,2,5", "1,2,3,4,5,6,7,8,9", "-5", "''", "99999999999999999999")
+  message = "--at has to be one to eight different whole numbers, as in 10,100,250. Each is "
+    + "from 1 to the number of years, in digits alone, with no 0 in front (see --help)"
+  expect_list_refused(list, message)
+}
+
+test "no cost is made up for a rarity that the years can't support" with scenarios {
+  expect_list_refused(
+    each("11", "2,11,10"),
+    "--at asks for 1 in 11, but 10 years can show nothing rarer than 1 in 10",
+  )
+}
+
+test "the help shows --at" with scenarios {
+  with_tool(() => {
+    expect run_command("--help").stdout.contains("--at 10,100,250")
+  })
+}
+
 test "files that can't be used" with scenarios {
   with_tool(() => {
     expect run_command("gone offers") == refusal(2, "gone: no such file or folder")
