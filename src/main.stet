@@ -94,7 +94,7 @@ fn run(options: Options) {
     } else if options.csv {
       ledger.write(comparison, add)
     } else {
-      add(page.svg(comparison, options.title, options.currency))
+      add(page.svg(comparison, options.title, options.currency, one_ins))
     }
   }) catch e {
     fail Failure { exit_code: output_lost, message: "the output wasn't written: {e.unquoted()}" }

@@ -2,6 +2,7 @@
 import server/scenarios {
   CommandResult, check_all_or_nothing, read_file, run_command, start_command, write_file,
 }
+import ./chart/reading { panels_of }
 
 const years_csv = "year,loss\nstorm,100\ncalm,\nstorm,700.01\n"
 
@@ -452,6 +453,30 @@ test "1 in 1,000 of 1,001 years is the second costliest, and has no comma" with 
 
 test "a name in the costs isn't run as a formula either" with scenarios {
   expect_costs(years_csv, offers_header + "=1+1,,,,,\n", "2", `"2","'=1+1","800.01"`)
+}
+
+test "--at puts each offer's costs in its legend" with scenarios {
+  with_tool(() => {
+    write_file("years", ten_years)
+    write_file("offers", low_and_high)
+    expect run_command("years offers --at 10,4 -o chart.svg") == CommandResult {}
+
+    panel = panels_of(read_file("chart.svg") else panic("the chart was saved"))[0]
+    rows = panel.all("text").filter_map(label => {
+      if label.text is "Low" | "High" { return some(label.text) }
+      if not label.text.starts_with("Cost at") { return none }
+      some("{label.text}: {panel.figure_beside(label)}")
+    })
+
+    expect rows == [
+      "Low",
+      "Cost at 1 in 4: 130.00",
+      "Cost at 1 in 10: 280.00",
+      "High",
+      "Cost at 1 in 4: 340.00",
+      "Cost at 1 in 10: 640.00",
+    ]
+  })
 }
 
 // Expects the same refusal of the chart and of the table, and the last output to be left alone.

@@ -9,9 +9,11 @@ import /src/years { Year }
 import ./page
 import ./reading { Panel, panels_of }
 
-pub data Case { years: List<Year>, offers: List<Offer> }
+pub data Case { years: List<Year>, offers: List<Offer>, one_ins: List<Int> = [] }
 
-pub fn Case.svg(self) -> Text { page.svg(Comparison(@years, @offers), "Title", "$") }
+pub fn Case.svg(self) -> Text {
+  page.svg(Comparison(@years, @offers), "Title", "$", @one_ins)
+}
 
 // The panel of costs, and then a panel for each offer.
 pub fn Case.panels(self) -> List<Panel> { panels_of(@svg()) }
@@ -22,6 +24,21 @@ pub fn Case.costs(self, offer: Offer) -> List<Int> {
   @years
     .map(year => premiums + year.total.units - offer.split_year(year).paid.sum(paid => paid.units))
     .sorted()
+}
+
+// The cost of the last year, going up, whose rarity isn't beyond 1 in `one_in`.
+pub fn Case.cost_at(self, offer: Offer, one_in: Int) -> Int {
+  costs = @costs(offer)
+  var at = 0
+  while costs.size <= one_in * (costs.size - (at + 1)) { at += 1 }
+  costs[at]
+}
+
+// The case with a rarity chosen for each pick, from those that its years support.
+pub fn Case.choosing(self, picks: [u16]) -> Case {
+  var one_ins = picks.first_items(8).map(pick => 1 + Int(pick) % @years.size).sorted()
+  one_ins.dedup()
+  Case { ..self, one_ins }
 }
 
 // The amounts are small, so that ties, zeros and spent caps are common.

@@ -52,7 +52,13 @@ fn staircase(costs: [Money], plot: Area, scale: MoneyAxis) -> List<Point> {
 }
 
 // Draws the panel below `top`, and returns where it ends.
-pub fn draw(edit canvas: Canvas, top: F64, comparison: Comparison, currency: Str) -> F64 {
+pub fn draw(
+  edit canvas: Canvas,
+  top: F64,
+  comparison: Comparison,
+  currency: Str,
+  one_ins: [Int],
+) -> F64 {
   year_count = comparison.years.size
   scale = choose_scale(comparison.outcomes)
   var note = "Premiums plus the losses that the client keeps. Each offer's years are ranked by this cost, and lower is better."
@@ -80,21 +86,31 @@ pub fn draw(edit canvas: Canvas, top: F64, comparison: Comparison, currency: Str
   // These come last, since the dots, the rings and the axis can cover a shared stretch too.
   for turn in take_turns(lines, line_width) { canvas.line(turn.points, pen_of(turn.line)) }
 
-  legend_end = draw_legend(edit canvas, plot.top - 6.0, comparison.outcomes, currency)
+  legend_end = draw_legend(edit canvas, plot.top - 6.0, comparison.outcomes, currency, one_ins)
   marks.explain(edit canvas, max(axis_end, legend_end) + 12.0, comparison, currency)
 }
 
-fn draw_legend(edit canvas: Canvas, top: F64, outcomes: [Outcome], currency: Str) -> F64 {
+fn draw_legend(
+  edit canvas: Canvas,
+  top: F64,
+  outcomes: [Outcome],
+  currency: Str,
+  one_ins: [Int],
+) -> F64 {
   left = legend_left + 32.0
   var y = top
   for at, outcome in outcomes {
     canvas.across(legend_left, left - 8.0, y + 8.5, pen_of(at))
     y = canvas.paragraph(left, page_right, y, outcome.offer.name, :strong)
-    figures = [
+    var figures: List<(Text, Money)> = [
       ("Premiums", outcome.offer.premium),
       ("Average cost", outcome.average_cost()),
       ("Highest cost", outcome.costs[outcome.costs.size - 1]),
     ]
+    for one_in in one_ins {
+      figures.push(("Cost at 1 in {one_in.with_commas()}", outcome.cost_at(one_in)))
+    }
+
     for (label, amount) in figures {
       y = canvas.figure(left, page_right, y, label, money.exact(amount, currency), :note)
     }

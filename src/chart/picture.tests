@@ -100,6 +100,31 @@ test "each line and its legend give an offer's cost, premiums included" {
 
 test "the lines are right for any small tables" (sketch: Sketch) { check_costs(sketch.case()) }
 
+fn check_chosen_costs(case: Case) {
+  panel = case.panels()[0]
+  labels = panel.all("text").filter(text => text.text.starts_with("Cost at"))
+  expect labels.size == case.offers.size * case.one_ins.size
+
+  for offer in case.offers {
+    highest_at = find_text(panel, "Highest cost", find_text(panel, offer.name))
+    for row, one_in in case.one_ins {
+      // Each row is a figure and then its label.
+      label = panel.shapes[highest_at + 2 * (row + 1)]
+      expect label.text == "Cost at 1 in {one_in.with_commas()}"
+      expect label.number("y") > panel.shapes[highest_at + 2 * row].number("y")
+      expect panel.figure_beside(label).units == case.cost_at(offer, one_in)
+    }
+  }
+}
+
+test "each legend gives the cost at each chosen rarity, under the highest" {
+  check_chosen_costs(any_market().choosing([0, 1, 2, 6, 99, 999, 1998, 1999]))
+}
+
+test "the chosen costs are right for any small tables" (sketch: Sketch, picks: [u16]) {
+  check_chosen_costs(sketch.case().choosing(picks))
+}
+
 fn line_of(panel: Panel, offer: Offer) -> Shape {
   panel.shapes.first_where(shape => shape.get("stroke") == color_of(panel, offer))
     else panic("{offer.name} should have a line")
@@ -556,8 +581,8 @@ test "each plot ends at the number of years, and is gray from the tenth worst" {
   }
 }
 
-test "no panel runs into another, or off the page" (sketch: Sketch) {
-  case = sketch.case()
+test "no panel runs into another, or off the page" (sketch: Sketch, picks: [u16]) {
+  case = each(sketch.case(), sketch.case().choosing(picks))
   panels = case.panels()
   for at, panel in panels {
     bottom = panels.get(at + 1)?.top else page_height(case.svg())
