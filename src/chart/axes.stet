@@ -15,7 +15,7 @@ pub fn plot_area(top: F64, height: F64) -> Area {
 }
 
 // The scale is logarithmic, from 1 in 1 at the left edge to 1 in `year_count` at the right.
-fn x_of_one_in(one_in: F64, year_count: Int) -> F64 {
+pub fn x_of_one_in(one_in: F64, year_count: Int) -> F64 {
   require 1.0 <= one_in <= F64(year_count)
 
   fraction = if year_count == 1 { 0.5 } else { one_in.ln() / F64(year_count).ln() }

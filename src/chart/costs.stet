@@ -8,6 +8,7 @@ import ./axes {
 import ./canvas { Area, Canvas, Pen, Point }
 import ./marks { Marks }
 import ./turns { take_turns }
+import ./uprights { Uprights }
 
 // None of these is close to a color that shades a payer.
 const colors: [Str] = ["#7b3fb5", "#12906b", "#30363d", "#d6409f", "#8f8416", "#1aa7c0"]
@@ -66,9 +67,11 @@ pub fn draw(
   note_end = canvas.heading(page_left, page_right, top, "What a year costs the client", note)
 
   marks = Marks(comparison.crossovers(), year_count)
-  plot = plot_area(note_end + 16.0 + marks.height(), 300.0)
+  uprights = Uprights(one_ins, year_count)
+  plot = plot_area(note_end + 16.0 + uprights.height() + marks.height(), 300.0)
   axes.draw_rarity_grid(edit canvas, plot, year_count)
   scale.draw(edit canvas, plot, currency)
+  uprights.draw(edit canvas, note_end + 8.0, plot.bottom)
   lines = comparison.outcomes.map(outcome => staircase(outcome.costs, plot, scale))
   for at, points in lines {
     canvas.line(points, pen_of(at))

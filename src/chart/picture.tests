@@ -125,6 +125,51 @@ test "the chosen costs are right for any small tables" (sketch: Sketch, picks: [
   check_chosen_costs(sketch.case().choosing(picks))
 }
 
+fn check_uprights(case: Case) {
+  panel = case.panels()[0]
+  plot = panel.plot(knee_of(case))
+  uprights = panel.uprights()
+  labels = panel.all("text").filter(text => {
+    text.text.starts_with("1 in ") and text.number("y") < plot.bottom
+  })
+
+  expect labels.map(label => label.text)
+    == case.one_ins.map(one_in => "1 in {one_in.with_commas()}")
+  expect uprights.size == labels.size
+  for at, one_in in case.one_ins {
+    [(x, top), foot] = uprights[at].points() else panic("an upright has two ends")
+    expect is_near(x, plot.x_of(F64(one_in))) and top < plot.top and foot == (x, plot.bottom)
+    expect uprights[at].number("stroke-width") == 1.0
+
+    // The label ends beside the top of its line.
+    expect labels[at].get("text-anchor") == "end" and 0.0 < x - labels[at].number("x") < 5.0
+    expect 0.0 < labels[at].number("y") - top < 13.0
+  }
+}
+
+test "a labeled line crosses the plot at each chosen rarity" {
+  check_uprights(any_market().choosing([0, 1, 2, 6, 99, 999, 1998, 1999]))
+}
+
+test "the uprights are right for any small tables, and the rest is still true" (
+  sketch: Sketch,
+  picks: [u16],
+) {
+  case = sketch.case().choosing(picks)
+  check_uprights(case)
+  check_costs(case)
+  check_marks(case)
+}
+
+test "choosing rarities changes no other panel's words" {
+  case = market(51, :wild)
+  [plain, chosen] = [case, case.choosing([9, 50])].map(shown => {
+    shown.panels()[1..].map(panel => panel.shapes.map(shape => shape.text))
+  }) else panic("there are two charts")
+
+  expect plain == chosen
+}
+
 fn line_of(panel: Panel, offer: Offer) -> Shape {
   panel.shapes.first_where(shape => shape.get("stroke") == color_of(panel, offer))
     else panic("{offer.name} should have a line")
@@ -202,6 +247,10 @@ test "no line is hidden among up to six that are the same or a few pixels apart"
 
 test "no line is hidden at a corner where another parts from the rest" {
   check_no_line_is_hidden(quotes([72, 72, 60, 72, 72, 72]))
+}
+
+test "no line is hidden by the uprights, though they run along its steps" {
+  check_no_line_is_hidden(quotes([72, 72, 60, 72, 72, 72]).choosing([0, 1, 2, 3]))
 }
 
 // The case with these of its offers, in this order, and each repeat under a name of its own.

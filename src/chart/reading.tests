@@ -85,6 +85,11 @@ pub fn Panel.all(self, tag: Str) -> List<Shape> { @shapes.filter(shape => shape.
 
 pub fn Panel.says(self, words: Str) -> Bool { @shapes.any(shape => shape.text.contains(words)) }
 
+// The lines at the chosen rarities.
+pub fn Panel.uprights(self) -> List<Shape> {
+  @shapes.filter(shape => shape.get("stroke") == "#9aa5b1")
+}
+
 // The text that's level with a label, at the right of a legend.
 pub fn Panel.figure_beside(self, label: Shape) -> Money {
   [figure] = @shapes.filter(shape => {
@@ -134,7 +139,7 @@ pub fn Panel.plot(self, knee: F64? = none) -> Plot {
   (right, top) = levels[levels.size - 1][1]
 
   amounts = @all("text").filter(label => label.text.starts_with("$") and label.number("x") < left)
-  rarities = @all("text").filter_map(label => {
+  rarities = @all("text").filter(label => label.number("y") > bottom).filter_map(label => {
     one_in = if label.text == "Every year" { "1" } else { try label.text.strip_prefix("1 in ") }
     some((number_in(one_in), label.number("x")))
   })

@@ -2,7 +2,8 @@
 import /src/cover { Offer }
 import /src/samples { layer, year }
 import /src/comparison { Comparison }
-import ./canvas { Font }
+import ./canvas { Area, Font }
+import ./cases { Case, Sketch, market }
 import ./page
 import ./reading { Shape, panels_of }
 
@@ -69,4 +70,56 @@ test "whatever the names, no text leaves the page or runs into the next on its l
       expect extent(other).1 <= left or right <= extent(other).0
     }
   }
+}
+
+// What a text or a circle takes up. A line is taken to fill the box around it.
+fn box_of(shape: Shape) -> Area {
+  if shape.tag == "text" {
+    (left, right) = extent(shape)
+    (y, size) = (shape.number("y"), shape.number("font-size"))
+    return Area { left, right, top: y - 0.91 * size, bottom: y + 0.22 * size }
+  }
+
+  xs = if shape.tag == "circle" {
+    [-1.0, 1.0].map(side => shape.number("cx") + side * shape.number("r"))
+  } else {
+    shape.points().map(point => point.0).sorted_by(x => x)
+  }
+
+  ys = shape.levels().sorted_by(y => y)
+  Area { left: xs[0], right: xs[xs.size - 1], top: ys[0], bottom: ys[ys.size - 1] }
+}
+
+fn overlap(one: Area, other: Area) -> Bool {
+  one.left <= other.right
+    and other.left <= one.right
+    and one.top <= other.bottom
+    and other.top <= one.bottom
+}
+
+fn check_labels_are_clear(case: Case) {
+  shapes = case.panels()[0].shapes.filter(shape => shape.tag != "rect")
+  boxes = shapes.map(shape => box_of(shape))
+  var label_count = 0
+  for at, shape in shapes {
+    if not (shape.text.starts_with("1 in ") and shape.get("text-anchor") == "end") { continue }
+    expect boxes[at].left >= 0.0
+    expect boxes.filter(other => overlap(boxes[at], other)) == [boxes[at]]
+    label_count += 1
+  }
+
+  expect label_count == case.one_ins.size
+}
+
+test "no text, flag or line touches a chosen rarity's label" (sketch: Sketch, picks: [u16]) {
+  check_labels_are_clear(sketch.case().choosing(picks))
+}
+
+test "the labels stay clear however the rarities crowd together" {
+  one_ins = each(
+    [1, 2, 3, 4, 5, 6, 7, 8],
+    [1993, 1994, 1995, 1996, 1997, 1998, 1999, 2000],
+    [1, 10, 11, 20, 100, 250, 1000, 2000],
+  )
+  check_labels_are_clear(Case { ..market(2000, :steady), one_ins })
 }
