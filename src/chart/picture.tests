@@ -102,6 +102,7 @@ test "the lines are right for any small tables" (sketch: Sketch) { check_costs(s
 
 fn check_chosen_costs(case: Case) {
   panel = case.panels()[0]
+  plot = panel.plot(knee_of(case))
   labels = panel.all("text").filter(text => text.text.starts_with("Cost at"))
   expect labels.size == case.offers.size * case.one_ins.size
 
@@ -112,7 +113,10 @@ fn check_chosen_costs(case: Case) {
       label = panel.shapes[highest_at + 2 * (row + 1)]
       expect label.text == "Cost at 1 in {one_in.with_commas()}"
       expect label.number("y") > panel.shapes[highest_at + 2 * row].number("y")
-      expect panel.figure_beside(label).units == case.cost_at(offer, one_in)
+
+      cents = panel.figure_beside(label).units
+      expect cents == case.cost_at(offer, one_in)
+      expect is_on(line_of(panel, offer).points(), (plot.x_of(F64(one_in)), plot.y_of(F64(cents))))
     }
   }
 }
@@ -123,6 +127,15 @@ test "each legend gives the cost at each chosen rarity, under the highest" {
 
 test "the chosen costs are right for any small tables" (sketch: Sketch, picks: [u16]) {
   check_chosen_costs(sketch.case().choosing(picks))
+}
+
+test "a line stands at the chosen cost beside a cliff, where many years share a pixel" {
+  // 1 in 2 is the 1,000th costliest year's own rarity, and 1 in 3 is just past the 667th's.
+  bad_years = each(666, 667, 668, 999, 1000, 1001)
+  years = List.filled_by(2000, at => year("Y{at}", if at < bad_years { [1000] } else { [] }))
+  case = Case { years, offers: [Offer("None", [])], one_ins: [2, 3] }
+  check_chosen_costs(case)
+  check_costs(case)
 }
 
 fn check_uprights(case: Case) {
@@ -276,6 +289,14 @@ test "no line is hidden where the steps are many and small" {
   case = with_repeats(market(each(1, 51, 2000), each(Losses.all)), [3, 1, 0, 2, 1, 2])
   check_no_line_is_hidden(case)
   check_costs(case)
+}
+
+test "no line is hidden where it keeps the small steps at chosen rarities" {
+  case = with_repeats(market(2000, each(Losses.all)), [3, 1, 0, 2, 1, 2])
+    .choosing([0, 1, 2, 3, 4, 5, 6, 7])
+  check_no_line_is_hidden(case)
+  check_costs(case)
+  check_chosen_costs(case)
 }
 
 test "no line is hidden among six that keep meeting and parting" (seed: u64) {
