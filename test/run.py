@@ -7,7 +7,9 @@ import os
 import random
 import re
 import subprocess
+from bisect import bisect_right
 from collections import Counter, namedtuple
+from fractions import Fraction
 from itertools import permutations
 from xml.etree import ElementTree
 
@@ -145,8 +147,11 @@ def shown(cents):
     return f"${cents // 100:,}" + (f".{cents % 100:02}" if cents % 100 else "")
 
 
-def check_crossovers(years, words):
-    costs = {name: sorted(cost(layers, losses) for losses in years.values()) for name, layers in OFFERS.items()}
+def ranked_costs(years):
+    return {name: sorted(cost(layers, losses) for losses in years.values()) for name, layers in OFFERS.items()}
+
+
+def check_crossovers(years, costs, words):
     found = {}
     for a, b in permutations(OFFERS, 2):
         for at in range(1, len(years)):
@@ -188,13 +193,35 @@ def check_worst_bars(years, chart):
             assert math.isclose(share, paid / sum(worst), abs_tol=0.001), stack
 
 
+def check_chosen_costs(count, costs):
+    """The table and the legends give the cost of the last year that's no rarer than each choice."""
+    choices = {1, 2, 7, 100, 250, count // 2 + 1, count - 1, count}
+    chosen = sorted(one_in for one_in in choices if 1 <= one_in <= count)
+    option = ["--at", ",".join(map(str, reversed(chosen)))]
+    rarities = [Fraction(count, count - at) for at in range(count)]
+
+    def cost_at(offer, one_in):
+        return costs[offer][bisect_right(rarities, one_in) - 1]
+
+    assert list(csv.reader(io.StringIO(run("--csv", *option)))) == [["one_in", "offer", "cost_with_premiums"]] + [
+        [str(one_in), offer, dollars(cost_at(offer, one_in))] for one_in in chosen for offer in OFFERS
+    ]
+
+    texts = [text.text for text in ElementTree.fromstring(run(*option)).findall("{*}text")]
+    assert [(label, figure) for figure, label in zip(texts, texts[1:]) if label.startswith("Cost at")] == [
+        (f"Cost at 1 in {one_in:,}", shown(cost_at(offer, one_in))) for offer in OFFERS for one_in in chosen
+    ]
+
+
 def check_chart(years):
     chart = ElementTree.fromstring(run())
     words = " ".join(text.text for text in chart.findall("{*}text"))
     rarities = [int(digits.replace(",", "")) for digits in re.findall(r"1 in ([\d,]+)", words)]
     assert max(rarities) == len(years)
-    check_crossovers(years, words)
+    costs = ranked_costs(years)
+    check_crossovers(years, costs, words)
     check_worst_bars(years, chart)
+    check_chosen_costs(len(years), costs)
 
 
 for year_count in [1, 2, 37, 10_000]:
