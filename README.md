@@ -16,6 +16,23 @@ Build it with `stet release -o out/whopays`, and try it on the example, which ha
 
 `--csv` gives the figures in place of the chart: what each payer pays under each offer in each year, to the cent. The exit code is 1 for a mistake in a table, 2 for a wrong option or an unreadable file, and 3 if the output couldn't be written. A million years with four million losses are drawn in about 3 seconds and 350 MB.
 
+## Costs at the rarities that you choose
+`--at` takes one to eight different whole numbers, in any order, with commas between them. So write 1 in 1,000 as `1000`.
+
+    out/whopays example/years.csv example/offers.csv --at 10,100,250 -o out/chart.svg
+
+A labeled upright line then crosses "What a year costs the client" at each rarity, and each offer's legend gives its exact cost there, premiums included. With `--csv`, you get just those costs, in place of the ledger:
+
+    $ out/whopays example/years.csv example/offers.csv --at 100 --csv
+    one_in,offer,cost_with_premiums
+    100,Budget,1871131.36
+    100,Standard,1010313.56
+    100,Catastrophe,441015.87
+
+A cost is read off the offer's line, which ranks the years by what they cost the client. It can differ from the ledger's row at that rarity, since the ledger ranks them by their losses. Between two years' rarities, it's the more ordinary year's cost. With ten years, 1 in 4 falls between the third costliest (1 in 3.33) and the second (1 in 5), so it gets the third's.
+
+**A rarity beyond the number of years is refused** as a wrong option, since no line reaches it. The example's 500 years allow up to `--at 500`.
+
 ## The two tables
 Both are CSV, with amounts such as `1250.50`, and no thousands marks. **The years** have a row for each loss, and are all equally likely. List a year without losses too, with an empty loss, or it isn't counted. Other columns are ignored, if they have names.
 
@@ -78,18 +95,20 @@ The shortfall left at the top is the client's, under "cap spent", and what it pa
 - Layers are refused as an offer just when two of them overlap, one above the lowest has a deductible cap, or their premiums pass 10^15, whatever their order.
 - Ranking the years loses and repeats none, and puts them in order of their total losses. Grouping them into bars puts each in exactly one.
 - An offer's cost is its premiums plus what the client keeps, and its average is right to the nearest cent.
+- An offer's cost at 1 in T is that of the rarest of its ranked years that's no rarer than 1 in T. So fewer than 1 year in T costs more, and at least 1 in T costs that much or more.
 - The crossovers that are found are exactly the places where one offer's ranked cost goes below another's, each once, from ordinary years to rare.
 - No tick on the rarity axis, and no rarity worked out for a year, is beyond 1 in the number of years. The figure for a label is rounded down, by less than 1%.
 - A money axis's ticks rise from zero to at least the amount that it's asked to reach.
 
 The proofs start after the tables have been read, and stop at the figures. They say nothing of where a shape is drawn or how a number is written, or about a run that stops at one of the checks below. That each axis and rarity is given the right number of years is only tested.
 
-**Checked on every run:** no year or tick is placed beyond the end of the rarity axis, and no sum of money overflows.
+**Checked on every run:** no year, tick or chosen rarity is placed beyond the end of the rarity axis, no cost is given there, and no sum of money overflows.
 
 **Only tested:**
 - **The exact shares where a layer drops down:** that a year's losses are taken in order, and that the lowest layer with room takes a shortfall first. Generated offers with all three terms are compared with a model that goes cent by cent.
 - **Reading the tables,** and refusing their other mistakes, which include rows of totals, columns of weights, a limit or a cap of zero, and anything but yes or no under `drops_down`. Generated tables are read back with their rows and columns in different orders, and their names spelled in different ways.
 - **The picture.** src/chart/picture.tests reads the finished SVG by its own labels and legends, for generated tables and for samples of up to 2,000 years. It measures every cost line, ring, flag and shaded band against the proved shares, to a hundredth of a pixel, except that a step or a ring may be merged with one about a pixel to its side. It also checks the legends, the sentences and what the footnote says of dropping down. Latin, Greek and Cyrillic names are tested to fit the page in Arial's widths. Other scripts and typefaces aren't.
 - **That no line is hidden.** For up to six generated offers that are alike or close, the tests work out which color ends up on top. They find each offer's in every shared stretch with 3 pixels for each offer, and at least every 40 pixels along it.
+- **`--at`,** apart from working out a cost: reading the list, refusing a wrong one, and putting each cost in the right row. The picture's tests find each line at its legend's cost where an upright crosses it, with no allowance for merged steps, and find that nothing touches an upright's label. A script compares the table and the legends with a separate model's, for up to 250,000 years.
 - **The ledger.** A script compares every figure in the built program's ledger with a separate model's, for up to 10,000 years. It checks the chart's sentences and worst bars for up to 250,000.
 - **The rest:** the order of years that tie, the warning about skipped years, the exit codes and saving the output.
