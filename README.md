@@ -88,24 +88,27 @@ The shortfall left at the top is the client's, under "cap spent", and what it pa
 ## How far to trust it
 **Proved,** for any years and offers once they've been read:
 - The client's and the layers' shares add up to each loss, and to each year, to the cent. None is negative.
-- No layer pays more than its yearly cap, or more of a loss than its limit plus what a deductible cap passes to it. Unless it has a yearly deductible, it pays something in any year with a loss above its deductible.
-- A layer that doesn't drop down pays exactly its slice of each loss and what a deductible cap passes to it, after any yearly deductible, until its yearly cap is spent. One that drops down pays at least that in a year.
-- The client is never left with a shortfall from a loss while a layer that drops down has room in both its limit and its yearly cap. What the client pays of a loss as that layer's yearly deductible takes up room in its limit.
-- "Uninsured" is exactly what's above the highest layer, and a year has nothing under "cap spent" unless a layer has paid its whole cap. Where no layer drops down, "cap spent" is exactly what the layers would have paid but for their caps, and "deductibles" is the rest.
-- Layers are refused as an offer just when two of them overlap, one above the lowest has a deductible cap, or their premiums pass 10^15, whatever their order.
-- Ranking the years loses and repeats none, and puts them in order of their total losses. Grouping them into bars puts each in exactly one.
-- An offer's cost is its premiums plus what the client keeps, and its average is right to the nearest cent.
-- An offer's cost at 1 in T is that of the rarest of its ranked years that's no rarer than 1 in T. So fewer than 1 year in T costs more, and at least 1 in T costs that much or more.
-- The crossovers that are found are exactly the places where one offer's ranked cost goes below another's, each once, from ordinary years to rare.
-- No tick on the rarity axis, and no rarity worked out for a year, is beyond 1 in the number of years. The figure for a label is rounded down, by less than 1%.
-- A money axis's ticks rise from zero to at least the amount that it's asked to reach.
+- No layer pays more than its yearly cap. Of one loss, it pays no more than its limit, plus any deductible that the client is spared by a deductible cap.
+- A layer that doesn't drop down pays exactly what steps 1, 3, 4 and 5 above give it. One that drops down pays at least that much in a year.
+- A layer with no yearly deductible pays something in any year that has a loss above its deductible.
+- The client is never left with a shortfall from a loss while a layer that drops down has room in both its limit and its yearly cap. What the client pays as that layer's yearly deductible takes up room in the limit.
+- "Uninsured" is exactly what's above the highest layer.
+- A year has nothing under "cap spent" unless a layer has paid its whole cap. Where no layer drops down, "cap spent" is exactly what the layers would have paid without their yearly caps.
+- An offer is refused if two layers overlap, if a layer above the lowest has a deductible cap, or if its premiums pass 10^15. Once its rows have been read, it's refused for nothing else, whatever their order.
+- The years are ranked by their total losses. None is lost or repeated, and each is in exactly one bar.
+- An offer's cost is its premiums plus what the client keeps. Its average cost is right to the nearest cent.
+- An offer's cost at 1 in T, from `--at`, is that of the rarest year on its line that's no rarer than 1 in T. So fewer than 1 year in T costs more, and at least 1 in T costs that much or more.
+- Every place where one offer becomes cheaper than another is found, just once, and no other place is.
+- No year, and no tick on the rarity axis, is called rarer than 1 in the number of years.
+- The rarity in a sentence such as "At 1 in 166, A becomes cheaper than B" is rounded down, by less than 1%. **The costs in that sentence are for the rarity before rounding,** so they can be far from those of `--at 166`.
+- A money axis starts at zero, and reaches the highest amount that it's given.
 
-The proofs start after the tables have been read, and stop at the figures. They say nothing of where a shape is drawn or how a number is written, or about a run that stops at one of the checks below. That each axis and rarity is given the right number of years is only tested.
+The proofs start after the tables have been read, and stop at the figures. They say nothing of where a shape is drawn or how a number is written, or about a run that stops at one of the checks below. That the axes and rarities are given the right number of years, and the right highest amount, is only tested.
 
 **Checked on every run:** no year, tick or chosen rarity is placed beyond the end of the rarity axis, no cost is given there, and no sum of money overflows.
 
 **Only tested:**
-- **The exact shares where a layer drops down:** that a year's losses are taken in order, and that the lowest layer with room takes a shortfall first. Generated offers with all three terms are compared with a model that goes cent by cent.
+- **The exact shares where a layer drops down.** The rules above on limits and shortfalls are proved for one loss at a time. It's only tested that the year's figures are the sum of those losses' shares, taken in order, and that the lowest layer with room takes a shortfall first. Generated offers with all three terms are compared with a model that goes cent by cent.
 - **Reading the tables,** and refusing their other mistakes, which include rows of totals, columns of weights, a limit or a cap of zero, and anything but yes or no under `drops_down`. Generated tables are read back with their rows and columns in different orders, and their names spelled in different ways.
 - **The picture.** src/chart/picture.tests reads the finished SVG by its own labels and legends, for generated tables and for samples of up to 2,000 years. It measures every cost line, ring, flag and shaded band against the proved shares, to a hundredth of a pixel, except that a step or a ring may be merged with one about a pixel to its side. It also checks the legends, the sentences and what the footnote says of dropping down. Latin, Greek and Cyrillic names are tested to fit the page in Arial's widths. Other scripts and typefaces aren't.
 - **That no line is hidden.** For up to six generated offers that are alike or close, the tests work out which color ends up on top. They find each offer's in every shared stretch with 3 pixels for each offer, and at least every 40 pixels along it.
