@@ -34,3 +34,50 @@ The open question in NOTES.md, on a rarity beyond the number of years, behaves a
 - **Tables.** Thirty spellings of an amount, a byte-order mark, other line ends, stray quotes, short rows, repeated columns, a table pasted twice, the tables swapped, and the ledger piped back in. Names with markup, formulas, line breaks and control characters.
 - **Files.** Pipes as inputs, `--out` as a link to an input, a full disk, a missing folder, and a refused run over an earlier output.
 - **Size.** With eight rarities, a million years with four million losses took 2.4 seconds for three offers, and 7.4 for twenty. A hundred offers on 10,000 years took 0.6.
+
+## 2027-01-09, a second review, at ddcbe31
+Three more bugs were found, and the last two are small. The bug above is still open. Each run below ends with exit code 0 and no warning.
+
+### Bug 1: the rings of two offers hide a third offer's line
+**Input.** 200 years of small claims, two offers that differ only in their limit, and a third that's 1.6% dearer:
+
+    { echo year,loss; for y in $(seq 200); do echo $y,$((y % 2 ? 4150 : 200)); yes $y,200 | head -$y; done; } > years.csv
+    printf 'offer,layer,premium,deductible,limit,yearly_cap\nDear,P,1016000,100,,\nLimited,P,1000000,100,4000,\nFull,P,1000000,100,,\n' > offers.csv
+    whopays years.csv offers.csv -o chart.svg
+
+**What it did.** Full pulls ahead of Limited 94 times under one flag, and those rings merge into a dark band over Dear's line. In Chromium, Dear's purple can't be seen for the first 138 of the plot's 680 pixels. That's from "Every year" to 1 in 2.9, or about two years in three. The band is nearly Full's color. With the rings taken out of the SVG, Dear's line shows all along.
+
+**The right answer.** Dear's color is seen along that stretch. Rule 7 in NOTES.md says that with up to six offers, no offer's line is hidden by the others.
+
+**Other cases.** It takes two offers that cross or tie often, and a third about 3 pixels away. On 1,000 random years of about 300 claims each, a line was lost for 69 pixels. On 600 random tables with up to 20 claims a year, the longest stretch under rings was about 20 pixels.
+
+### Bug 2: a Turkish name in capitals splits one offer into two
+**Input.**
+
+    printf 'offer,layer,premium,deductible,limit,yearly_cap\nIşık Sigorta,P,100000,10000,240000,\nIŞIK SİGORTA,X,40000,250000,5000000,\n' > offers.csv
+    whopays example/years.csv offers.csv --at 100 --csv
+
+**What it did.** It gave two offers with one layer each, which cost 1713313.56 and 719833.94.
+
+**The right answer.** One offer that costs 236421.70, as when both rows are spelled alike. The second name is the first in capitals, and NOTES.md says that names are compared without regard to case.
+
+### Bug 3: a plus sign gets a thousands mark past its check
+**Input.** The row `1,+12.500` under `year,loss`, or `1,+12,000` under `year,loss,note`.
+
+**What it did.** It read a loss of 12.50 from the first, and of 12 from the second.
+
+**The right answer.** Both are refused, as they are without the sign. NOTES.md refuses an amount with one to three digits before its point and three after, and a whole amount from 1 to 999 whose next cell is `000`.
+
+### For the owner to decide
+- **A change of the lead can go unsaid,** where a flag's first and last crossovers round to the same rarity. Take 100,000 years, of which 992 have a loss of 3,000,000, 8 have one of 1,000,000 and the rest have none, and the offers `High,X,100,1000000,,` and `Low,P,500,0,1000000,`. The only sentence is "At 1 in 100, High becomes cheaper than Low". But High was cheaper already, and at 1 in 100 it's Low that overtakes, at $500 against $1,000,100. Of 600 random charts, 28 left out a change in this way. It's best weighed along with the first review's bug.
+- **The bars and the cost line disagree between two years' rarities.** A bar starts halfway from the year before, and the line steps up only at the year itself. Take 250 years, one with a loss of 1,000,000 and the rest with 1,000, no insurance, and `--at 200`. The legend gives $1,000, and the bar straight below the upright shows the client paying $1,000,000.
+- **A table that's cut short in its last cell is drawn.** With the last 4 bytes gone from the example's offers, a cap of 3500000 is 3500, and Catastrophe's cost at 1 in 500 goes from 695611.98 to 2895155.06. The only sign is the missing line end.
+- **Anything under `year` is a year.** All the rows with `NA` are added into one year, and each date, such as `2021-03-04`, is a year of its own.
+- **Ignored columns can show that the losses are wrong.** Rows that are pasted twice without their header double the losses, even with the same `event_id`. Losses marked USD and JPY under `currency` are added.
+- **Ditto marks swallow a row.** Under `year,loss,note`, the rows `1,200,"` and `2,900,"` are valid CSV for one row, so the loss of 900 is dropped.
+
+### What was tried, and was right
+- **The sentences and averages.** On 600 random tables, with 200 to 10,000 years and three to six close quotes, the offers and amounts in all 7,685 sentences matched a model written for this review. So did every average cost.
+- **"As before".** On those tables, the chart and the ledger without `--at` were byte for byte those of 7e09da8.
+- **Files and options.** `--out` as a private file, a hard link to an input, a dangling link, a device and a folder. Two runs saving to one file at once. A run that was killed while saving kept the earlier output, though it left a hidden `.saving~` file. UTF-16, Windows-1252 and semicolons are refused. Odd titles and currencies gave well-formed SVG.
+- **Other shapes of input.** One year with two million losses, a million named years that tie, 2,000 layers and 2,000 columns each took under 2 seconds. A million years' ledger took 9, and a chart of 300 offers took 20.
