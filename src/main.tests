@@ -479,6 +479,47 @@ test "--at puts each offer's costs in its legend" with scenarios {
   })
 }
 
+// The first years have a loss each, and the rest have none.
+fn quiet_after(losses: [Int], year_count: Int) -> Text {
+  var years = "year,loss\n"
+  for at in 0..year_count {
+    years.add("{at + 1},{losses.get(at).map(loss => "{loss}") else ""}\n")
+  }
+
+  years
+}
+
+fn expect_only_sentence(years: Str, offer_rows: Str, one_in: Int, sentence: Str) {
+  with_tool(() => {
+    write_file("years", years)
+    write_file("offers", offers_header + offer_rows)
+    expect run_command("years offers --at {one_in} -o chart.svg") == CommandResult {}
+
+    panel = panels_of(read_file("chart.svg") else panic("the chart was saved"))[0]
+    expect panel.all("text").map(text => text.text).filter(text => text.contains("cheaper"))
+      == [sentence]
+  })
+}
+
+test "a sentence doesn't give costs at a rarity that was rounded down" with scenarios {
+  expect_only_sentence(
+    quiet_after(List.filled(3, 1_000_000), 500),
+    "Bare,,,,,\nCovered,All,500,0,,\n",
+    166,
+    "Just past 1 in 166, Covered becomes cheaper than Bare: $500 against $1,000,000.",
+  )
+}
+
+test "crossovers are counted even if their rarities are written alike" with scenarios {
+  expect_only_sentence(
+    quiet_after(List.filled(109, 3_000_000) + [1_000_000], 1100),
+    "High,X,100,1000000,,\nLow,P,500,0,1000000,\n",
+    10,
+    "From 1 in 10, the lead changes 2 times. "
+      + "Just past 1 in 10, High becomes cheaper than Low: $1,000,100 against $2,000,500.",
+  )
+}
+
 // Expects the same refusal of the chart and of the table, and the last output to be left alone.
 fn expect_list_refused(list: Str, message: Str) {
   with_tool(() => {
