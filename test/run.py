@@ -156,17 +156,19 @@ def check_crossovers(years, costs, words):
     for a, b in permutations(OFFERS, 2):
         for at in range(1, len(years)):
             if costs[a][at] < costs[b][at] and costs[a][at - 1] >= costs[b][at - 1]:
-                found[a, b, shown(costs[a][at]), shown(costs[b][at])] = len(years) / (len(years) - at)
+                found[a, b, shown(costs[a][at]), shown(costs[b][at])] = Fraction(len(years), len(years) - at)
 
-    sentences = re.findall(r"At 1 in (\S+), (.+?) becomes cheaper than (.+?): (\S+) against (\S+)\.(?= )", words)
-    for one_in, *crossover in sentences:
-        assert 0.99 < float(one_in.replace(",", "")) / found[tuple(crossover)] <= 1, crossover
+    pattern = r"(At|Just past) 1 in (\S+), (.+?) becomes cheaper than (.+?): (\S+) against (\S+)\.(?= )"
+    sentences = re.findall(pattern, words)
+    for place, one_in, *crossover in sentences:
+        ratio = Fraction(one_in.replace(",", "")) / found[tuple(crossover)]
+        assert ratio == 1 if place == "At" else 0.99 < ratio < 1, crossover
 
     # Close crossovers share a sentence, but how each pair ends up is always told.
     def last_of_each_pair(crossovers):
         return {frozenset(crossover[:2]): tuple(crossover) for crossover in crossovers}
 
-    told = last_of_each_pair(sentence[1:] for sentence in sentences)
+    told = last_of_each_pair(sentence[2:] for sentence in sentences)
     assert told == last_of_each_pair(sorted(found, key=found.get))
 
 

@@ -4,7 +4,7 @@ import /src/money { Money, exact }
 import /src/samples { layer, year }
 import /src/years { Year }
 import ./cases { Case, Losses, Standing, Sketch, any_market, close_quotes, contest, market, seesaw }
-import ./reading { Panel, Plot, Shape, is_near, number_in, page_height, rounding }
+import ./reading { Panel, Plot, Shape, amount_in, is_near, number_in, page_height, rounding }
 import ./screen { Screen, stride, walk }
 
 // The knee that NOTES.md's rule gives the cost scale, if that should be compressed.
@@ -386,20 +386,26 @@ fn is_ring_of(ring: Shape, crossing: Crossing) -> Bool {
   is_near(ring.number("cx"), crossing.x) and is_near(ring.number("cy"), crossing.y)
 }
 
-// Whether the sentence has this rarity after these words, rounded down by less than 1%.
-fn gives_rarity(sentence: Str, words: Str, one_in: F64) -> Bool {
-  rest = sentence.cut_text("{words} 1 in ").1 else return false
-  0.99 * one_in < number_in(rest.cut_text(", ").0) <= one_in
+// The T of the "1 in T" that follows these words.
+fn rarity_after(words: Str, sentence: Str) -> F64? {
+  rest = try sentence.cut_text("{words} 1 in ").1
+  number_in(rest.cut_text(", ").0)
+}
+
+// Whether it's rounded down, by less than 1%.
+fn is_just_below(written: F64?, one_in: F64) -> Bool {
+  written is some(number) and 0.99 * one_in < number < one_in
 }
 
 fn describes(sentence: Str, run: [Crossing]) -> Bool {
   last = run[run.size - 1]
-  if not (sentence.ends_with(", {last.words}") and gives_rarity(sentence, "At", last.one_in)) {
-    return false
+  is_placed = rarity_after("At", sentence) == last.one_in
+    or is_just_below(rarity_after("Just past", sentence), last.one_in)
+  if not (is_placed and sentence.ends_with(", {last.words}")) { return false }
+  if run.size == 1 {
+    return sentence.starts_with("At ") or sentence.starts_with("Just past ")
   }
 
-  // A run that's too short for its ends to have different labels is told as one crossover.
-  if sentence.starts_with("At ") { return last.one_in < 1.011 * run[0].one_in }
   leads = last.leads - run[0].leads + 1
   story = if leads > 1 {
     "the lead changes {leads}"
@@ -407,12 +413,30 @@ fn describes(sentence: Str, run: [Crossing]) -> Bool {
     "{last.leader} pulls ahead {run.size}"
   }
 
-  gives_rarity(sentence, "From", run[0].one_in) and sentence.contains(", {story} times. ")
+  start = rarity_after("From", sentence)
+  sentence.starts_with("From ")
+    and (start == run[0].one_in or is_just_below(start, run[0].one_in))
+    and sentence.contains(", {story} times. ")
+}
+
+// A client who's given two costs "At" a rarity finds the two lines there, at those costs.
+fn check_quoted_costs(case: Case, panel: Panel, plot: Plot) {
+  for text in panel.all("text") {
+    one_in = rarity_after("At", text.text) else continue
+    [.., cheaper, "becomes", "cheaper", "than", dearer, lower, "against", higher] =
+      text.text.words().list() else panic("'{text.text}' should compare two offers")
+    for (name, amount) in [(cheaper, lower), (dearer.trim_suffix(":"), higher.trim_suffix("."))] {
+      offer = case.offers.first_where(offer => offer.name == name) else panic("no '{name}'")
+      y = plot.y_of(F64(amount_in(amount).units))
+      expect is_on(line_of(panel, offer).points(), (plot.x_of(one_in), y))
+    }
+  }
 }
 
 fn check_marks(case: Case) {
   panel = case.panels()[0]
   plot = panel.plot(knee_of(case))
+  check_quoted_costs(case, panel, plot)
   runs = runs_of(case, plot)
   expect panel.says("No offer overtakes another") == (runs.is_empty() and case.offers.size > 1)
 
@@ -467,6 +491,14 @@ test "the marks are right for any run of wins, ties and losses" (standings: [Sta
 
 test "the marks are right where one offer pulls ahead after each tie" {
   check_marks(contest([:level, :dearer, :level, :dearer]))
+}
+
+test "the marks are right at a cliff, where many years share a pixel" {
+  // Of 2,000 years, the first five of these ranks have rarities that can be written exactly.
+  bad_years = each(1600, 1250, 1000, 800, 625, 999, 667, 12)
+  years = List.filled_by(2000, at => year("Y{at}", if at < bad_years { [1000] } else { [] }))
+  offers = [Offer("None", []), Offer("Cover", [layer("All", 0, none, premium: 100)])]
+  check_marks(Case { years, offers })
 }
 
 test "the markets have both kinds of scale, and crossovers both alone and in runs" {
