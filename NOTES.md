@@ -13,7 +13,7 @@
 7. With up to six offers, no offer's line is hidden by the others, and each stands at its true costs.
 8. I'm never left with a shortfall that a higher layer which drops down had room for, in both its limit and its yearly cap.
 9. Nothing on the chart is untrue of an offer's terms.
-10. A cost that's given for a rarity is where that offer's line stands there, to the cent, premiums included.
+10. A cost that's given for a rarity is where that offer's line stands there, to the cent, premiums included. That includes a cost that a sentence gives "At" a rarity.
 
 ## Other rules
 - What a layer can't pay of a loss because its yearly cap is spent is a shortfall. Higher layers that drop down take it, lowest first, each as far as its own slice leaves room in its limit. The client keeps the rest, under "cap spent". No layer drops down into a deductible or a gap.
@@ -39,9 +39,9 @@
 - The offers are refused if they have a named column that isn't known, since it may be a term that matters, or if an offer has two layers of one name.
 - The order of an offer's rows never decides whether it's refused.
 - If the years are all numbered and a number is skipped, there's a warning, and only the listed years count.
-- Years that tie each have their own rank, in the order of the table. So if the worst years tie, the legend shows the one that's listed last. A rarity is written rounded down.
+- Years that tie each have their own rank, in the order of the table. So if the worst years tie, the legend shows the one that's listed last. A rarity is written rounded down, so a sentence says "At" only where the written rarity is exact, and otherwise "Just past".
 - An offer also "becomes cheaper" where it pulls ahead after a tie. One that's cheaper from the mildest year on has no mark.
-- Crossovers of the same two offers that follow each other within a flag's width share one flag, whose sentence describes the last. It says that the lead changes only if both offers lead in turn, and otherwise how often the one pulls ahead.
+- Crossovers of the same two offers that follow each other within a flag's width share one flag, whose sentence begins with their count, even if their rarities are written alike, and then describes the last. It says that the lead changes only if both offers lead in turn, and otherwise how often the one pulls ahead.
 - All cost lines are equally wide. Where they touch, they take turns on top, for 6 pixels each, or 3 where the stretch is short. Those turns are drawn over any ring or dot there.
 - With more than 50 years, a bar is the average of neighboring years, apart from the nine worst. The stretch that rests on ten years or fewer has a gray ground.
 - Who pays is drawn on an even scale, the same for every offer. The cost scale is compressed, and says so, when the highest cost is over eight times the lowest median cost above zero.

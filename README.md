@@ -100,7 +100,7 @@ The shortfall left at the top is the client's, under "cap spent", and what it pa
 - An offer's cost at 1 in T, from `--at`, is that of the rarest year on its line that's no rarer than 1 in T. So fewer than 1 year in T costs more, and at least 1 in T costs that much or more.
 - Every place where one offer becomes cheaper than another is found, just once, and no other place is.
 - No year, and no tick on the rarity axis, is called rarer than 1 in the number of years.
-- The rarity in a sentence such as "At 1 in 166, A becomes cheaper than B" is rounded down, by less than 1%. **The costs in that sentence are for the rarity before rounding,** so they can be far from those of `--at 166`.
+- The rarity in a sentence such as "Just past 1 in 166, A becomes cheaper than B" is rounded down, by less than 1%. That it says "At" just where nothing was rounded off is only tested.
 - A money axis starts at zero, and reaches the highest amount that it's given.
 
 The proofs start after the tables have been read, and stop at the figures. They say nothing of where a shape is drawn or how a number is written, or about a run that stops at one of the checks below. That the axes and rarities are given the right number of years, and the right highest amount, is only tested.

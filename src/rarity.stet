@@ -47,6 +47,9 @@ pub fn Rarity.label(self) -> Text {
   "1 in {@shortened().text().without_trailing_zeros().with_commas()}"
 }
 
+// Whether the label gives the rarity with nothing rounded off.
+pub fn Rarity.has_exact_label(self) -> Bool { @shortened().units * @rank == 100 * @year_count }
+
 // A figure that rests on no more years than this could be quite different in another sample.
 pub const few_years = 10
 

@@ -115,13 +115,13 @@ fn Flag.sentence(self, comparison: Comparison, currency: Str) -> Text {
   last = @crossovers[@crossovers.size - 1]
   cheaper = comparison.outcomes[last.cheaper]
   dearer = comparison.outcomes[last.dearer]
-  rarity = Rarity.at(last.position, comparison.years.size).label()
+  rarity = Rarity.at(last.position, comparison.years.size)
   lower = money.exact(cheaper.costs[last.position], currency)
   higher = money.exact(dearer.costs[last.position], currency)
-  change =
-    "{cheaper.offer.name} becomes cheaper than {dearer.offer.name}: {lower} against {higher}."
-  start = Rarity.at(@crossovers[0].position, comparison.years.size).label()
-  if start == rarity { return "At {rarity}, {change}" }
+  place = if rarity.has_exact_label() { "At" } else { "Just past" }
+  change = "{place} {rarity.label()}, {cheaper.offer.name} becomes cheaper than "
+    + "{dearer.offer.name}: {lower} against {higher}."
+  if @crossovers.size == 1 { return change }
 
   // An offer that pulls ahead again after a tie hasn't taken the lead from the other.
   var leaders = @crossovers.map(crossover => crossover.cheaper)
@@ -132,5 +132,6 @@ fn Flag.sentence(self, comparison: Comparison, currency: Str) -> Text {
     "{cheaper.offer.name} pulls ahead {@crossovers.size.with_commas()}"
   }
 
-  "From {start}, {story} times. At {rarity}, {change}"
+  start = Rarity.at(@crossovers[0].position, comparison.years.size)
+  "From {start.label()}, {story} times. {change}"
 }
