@@ -25,7 +25,7 @@
 - A row with no layer is refused if it has anything under `drops_down`, `deductible_cap` or `yearly_deductible`, even `no` or 0.
 - Who pays is ranked by each year's total losses, so every offer is shown on the same years. Each offer's cost is ranked by that cost, so two offers' 1-in-100 costs may come from different years.
 - N years support 1 in N. The k-th worst year is 1 in N/k, and nothing is extrapolated.
-- An offer's cost at 1 in T is that of the rarest year on its line that's no rarer than 1 in T. So at a year's own rarity, where the line steps up, it's the top of the step. Steps under a pixel apart are drawn as one, except those on both sides of a chosen rarity.
+- An offer's cost at 1 in T is that of the rarest year on its line that's no rarer than 1 in T. So at a year's own rarity, where the line steps up, it's the top of the step. Steps under a pixel apart are drawn as one, except those on both sides of a chosen rarity, or of one that a sentence gives costs "At".
 - `--at` takes one to eight different whole numbers, in digits alone, with no 0 in front and only commas between them. Any other list is refused before the tables are read. If `--at` is given twice, the last counts, as with the other options.
 - A chosen rarity's upright line runs behind the cost lines and the flags. Its label is above them, just left of the line, and is raised where it would meet another. 1 is labeled "1 in 1".
 - A row that only might have a comma in an amount, and an amount with an exponent, are read as they stand, so rule 6 doesn't catch them. README.md has examples.

@@ -38,14 +38,19 @@ fn choose_scale(outcomes: [Outcome]) -> MoneyAxis {
 
 // A cost holds until the next year's rarity, so the line is a staircase and makes up no cost in
 // between. Costs only rise, so steps that are less than a pixel apart can be drawn as one. But
-// those on both sides of a chosen rarity are kept, so that the line stands at the legend's cost.
-fn staircase(costs: [Money], plot: Area, scale: MoneyAxis, one_ins: [Int] = []) -> List<Point> {
-  chosen = one_ins.map(one_in => position_at(one_in, costs.size))
+// those on both sides of each `quoted` position are kept, so that the line stands at any cost that
+// a legend or a sentence gives.
+fn staircase(
+  costs: [Money],
+  plot: Area,
+  scale: MoneyAxis,
+  quoted: Set<Int> = Set(),
+) -> List<Point> {
   var points: List<Point> = [Point { x: plot_left, y: scale.y_of(costs[0], plot) }]
   for at in 1..costs.size {
     x = x_of(Rarity.at(at, costs.size))
     previous = points[points.size - 1]
-    if x - previous.x < 1.0 and not chosen.has(at) and not chosen.has(at - 1) { continue }
+    if x - previous.x < 1.0 and not quoted.has(at) and not quoted.has(at - 1) { continue }
     points.push(Point { x, y: scale.y_of(costs[at - 1], plot) })
     points.push(Point { x, y: scale.y_of(costs[at], plot) })
   }
@@ -74,7 +79,9 @@ pub fn draw(
   axes.draw_rarity_grid(edit canvas, plot, year_count)
   scale.draw(edit canvas, plot, currency)
   uprights.draw(edit canvas, note_end + 8.0, plot.bottom)
-  lines = comparison.outcomes.map(outcome => staircase(outcome.costs, plot, scale, one_ins))
+  chosen = one_ins.map(one_in => position_at(one_in, year_count))
+  quoted = Set.of(chosen + marks.quoted_positions(year_count))
+  lines = comparison.outcomes.map(outcome => staircase(outcome.costs, plot, scale, quoted))
   for at, points in lines {
     canvas.line(points, pen_of(at))
     canvas.circle(points[points.size - 1], 3.5, pen_of(at).color, pen_of(at))

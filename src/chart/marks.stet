@@ -13,9 +13,9 @@ const flag_spacing = 2.0 * flag_radius + 3.0
 // lowest.
 type Flag { crossovers: List<Crossover>, x: F64, lane: Int }
 
-fn Flag.last_x(self, year_count: Int) -> F64 {
-  x_of(Rarity.at(@crossovers[@crossovers.size - 1].position, year_count))
-}
+fn Flag.last(self) -> Crossover { @crossovers[@crossovers.size - 1] }
+
+fn Flag.last_x(self, year_count: Int) -> F64 { x_of(Rarity.at(@last().position, year_count)) }
 
 pub type Marks { flags: List<Flag> }
 
@@ -41,6 +41,13 @@ fn free_lane(earlier: [Flag], x: F64) -> Int {
   var lane = 0
   while taken.has(lane) { lane += 1 }
   lane
+}
+
+// The positions of the years whose costs a sentence gives "At" their rarity.
+pub fn Marks.quoted_positions(self, year_count: Int) -> List<Int> {
+  @flags
+    .map(flag => flag.last().position)
+    .filter(position => Rarity.at(position, year_count).has_exact_label())
 }
 
 // The room that the flags need above the plot.
@@ -112,7 +119,7 @@ pub fn Marks.explain(
 
 // Of a group of crossovers, this describes the last, which is how the lead then stands.
 fn Flag.sentence(self, comparison: Comparison, currency: Str) -> Text {
-  last = @crossovers[@crossovers.size - 1]
+  last = @last()
   cheaper = comparison.outcomes[last.cheaper]
   dearer = comparison.outcomes[last.dearer]
   rarity = Rarity.at(last.position, comparison.years.size)
