@@ -132,6 +132,15 @@ test "years with probabilities aren't drawn as equally likely" with scenarios {
   )
 }
 
+test "years that restart in each simulation aren't added together" with scenarios {
+  expect_refused(
+    "Trial ID,year,loss\n1,1,200\n1,2,\n2,01,900\n2,2,50\n",
+    one_layer,
+    "years: line 4: year '01' has '2' in the column 'trial_id', but had '1' before. "
+      + "Give each simulation's years their own names",
+  )
+}
+
 test "a 0 that meant unlimited isn't drawn as a layer that pays nothing" with scenarios {
   years = "year,loss\n1,200\n2,5000\n"
   advice = "would make the layer pay nothing. Leave the cell empty for unlimited"
@@ -449,6 +458,18 @@ test "1 in 1,000 of 1,001 years is the second costliest, and has no comma" with 
     """
   offers = offers_header + "Cover,Primary,12.50,0,900,\nBare,,,,,\n"
   expect_costs(years, offers, "1000,100,1001", rows)
+}
+
+test "simulations whose years have their own names are read" with scenarios {
+  years = """
+    sim,year,loss,event_id,run_date
+    1,1-1,200,7,May
+    01,1-1,60,8,June
+    ,1-1,,,
+    1,1-2,,,
+    2,2-1,+1250.50,9,June
+    """
+  expect_costs(years, offers_header + one_layer, "1,2,3", "1,A,10.00\n2,A,170.00\n3,A,260.50")
 }
 
 test "a name in the costs isn't run as a formula either" with scenarios {
