@@ -282,6 +282,52 @@ test "a column is refused just when its name is a weight's, wherever it is and w
   }
 }
 
+const simulation_names: [Str] = ["sim", "simulation", "trial", "run", "sample", "iteration"]
+
+// A row's year and its two marks are picked from `year_names`. A mark may be left empty.
+data Simulated { year: Name, marks: [Name?; 2], form: u8, spelling: Spelling, has_loss: Bool }
+
+// Each name stands for one of the first three rows of `year_names`.
+fn Simulated.cell(self, name: Name?) -> Text {
+  forms = year_names[Int(name else return @spelling.of(""))]
+  @spelling.of(forms[Int(@form) % forms.size])
+}
+
+test "a table is refused just when it would add two simulations into one year" (
+  rows: [Simulated],
+  spelling: Spelling,
+  turn: u8,
+) {
+  column = each(simulation_names) + each("", "_id", " id")
+  other = if column == "run" { "sim" } else { "run" }
+  columns: List<Text> = [column.replace(" ", "_"), other]
+  var cells: List<List<Text>> = [["year", "loss", spelling.of(column), other]]
+  for at, row in rows {
+    loss = if row.has_loss { "5" } else { "" }
+    cells.push([row.cell(row.year), loss, row.cell(row.marks[0]), row.cell(row.marks[1])])
+    clashes = [0, 1].filter(which => rows[..at].any(earlier => {
+      (earlier.marks[which], row.marks[which]) is (some(before), some(now))
+        and before != now
+        and earlier.year == row.year
+    }))
+
+    message = years_mistake(table_of(cells, turn))
+    if clashes.is_empty() {
+      expect message == "none"
+      continue
+    }
+
+    expect message.starts_with("line {at + 2}: year '{unicode.trim(row.cell(row.year))}' ")
+    expect clashes.any(which => message.contains(" in the column '{columns[which]}',"))
+    return
+  }
+}
+
+test "other columns may differ within a year" {
+  column = each("event_id", "id", "run_date", "sim_no", "simid", "rerun", "runs", "run_id_id")
+  expect read_years("{column},year,loss\n1,1,5\n2,1,6\n") == [year("1", [5, 6])]
+}
+
 type Limit = u8 where it > 0
 type Cap = u32 where it > 0
 data Row { offer: Name, premium: u32, gap: u8, limit: Limit, cap: Cap?, place: u8 }
