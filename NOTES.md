@@ -14,6 +14,7 @@
 8. I'm never left with a shortfall that a higher layer which drops down had room for, in both its limit and its yearly cap.
 9. Nothing on the chart is untrue of an offer's terms.
 10. A cost that's given for a rarity is where that offer's line stands there, to the cent, premiums included. That includes a cost that a sentence gives "At" a rarity.
+11. Rows that a column such as `sim` puts in different simulations are never added into one year. README.md lists those columns.
 
 ## Other rules
 - What a layer can't pay of a loss because its yearly cap is spent is a shortfall. Higher layers that drop down take it, lowest first, each as far as its own slice leaves room in its limit. The client keeps the rest, under "cap spent". No layer drops down into a deductible or a gap.
@@ -32,6 +33,7 @@
 - An amount, a year's total losses and an offer's total premiums can each be at most 10^15, so that cents fit in 64 bits. A negative amount or a fraction of a cent is refused.
 - Names of columns, years, offers and layers are compared without regard to case, to spaces around them, to the kind or number of spaces between their words, or to marks that can't be seen. A name with nothing to see is no name. A space in a column's name counts as an underscore.
 - A year whose name is a whole number is the same year however that's written, as in `1`, `01` and `1.0`. Any other name is a label, so `1.1` and `1.10` are two years. Numbered and named years may be mixed.
+- Each column of simulations is checked by itself, on rows without a loss too. A cell there with nothing to see is empty.
 - A year's rows, or an offer's, needn't be together. Rows of empty cells are skipped.
 - A column with no name has to be empty, in either table. That goes for an unnamed column of row numbers too.
 - A whole amount from 1 to 999 is refused if the next cell is `000`, or is a layer's term such as `050`, with or without cents, since that's probably one amount with a comma. Written with its cents, as in `12.00,000`, it's accepted. If that next cell is a limit or a cap of zero, the message gives the advice for both mistakes.

@@ -157,6 +157,31 @@ fn is_weight(column: Str) -> Bool {
   column == "rate" or weight_words.any(word => column.contains(word))
 }
 
+const simulation_words: [Str] = ["sim", "simulation", "trial", "run", "sample", "iteration"]
+
+// A column that says which simulation a row is from. It keeps the first value for each year's key.
+data SimulationColumn { name: Text, first_values: Map<Text, Text> = Map() }
+
+fn Table.simulation_columns(self) -> List<SimulationColumn> {
+  @reader.names
+    .filter(name => simulation_words.has(name.trim_suffix("_id")))
+    .map(name => SimulationColumn { name })
+}
+
+// Loss models often number the years from 1 in each simulation, and those are different years.
+fn SimulationColumn.refuse_change(edit self, table: Table, year_key: Str) {
+  value = table.cell(@name)
+  if names.is_blank(value) { return }
+
+  first = @first_values.get_or_insert(year_key, value)
+  if value != first and names.year_key(value) != names.year_key(first) {
+    fail table.mistake(
+      "year '{table.cell("year")}' has '{value}' in the column '{@name}', but had '{first}' before. "
+        + "Give each simulation's years their own names"
+    )
+  }
+}
+
 // Reads a row for each loss. A row with an empty loss only says that its year exists.
 pub fn read_years(text: Str) -> List<Year> {
   var table = Table(text, ["year", "loss"]), years = Map<Text, Year>()
@@ -167,6 +192,7 @@ pub fn read_years(text: Str) -> List<Year> {
     }
   }
 
+  var simulation_columns = table.simulation_columns()
   while table.next() {
     name = table.name("year")
     key = names.year_key(name)
@@ -176,6 +202,7 @@ pub fn read_years(text: Str) -> List<Year> {
       )
     }
 
+    for edit column in simulation_columns { column.refuse_change(table, key) }
     edit year = years.get_or_insert_by(key, () => Year(name))
     loss = table.optional_amount("loss") else continue
     year.add_loss(loss) catch _ {
