@@ -76,6 +76,18 @@ test "skipped years get a warning, and don't stretch the axis" with scenarios {
   })
 }
 
+test "neither a named year nor an exponent silences the warning" with scenarios {
+  with_tool(() => {
+    write_file("years", "year,loss\n99998,20\n1e+05,70\nStress,1500\n100000,90\n100001,\n")
+    write_file("offers", offers_header + one_layer)
+    expect run_command("years offers --at 1,2,4 --csv") == CommandResult {
+      stdout: "one_in,offer,cost_with_premiums\n1,A,10.00\n2,A,170.00\n4,A,510.00\n",
+      stderr: "whopays: warning: year 99999 isn't listed, so it isn't counted. "
+        + "A year without losses needs a row with an empty loss.\n",
+    }
+  })
+}
+
 test "a table with a mistake is named, and the last output is left alone" with scenarios {
   with_tool(() => {
     write_file("out", "earlier")

@@ -16,6 +16,6 @@ test "a gap in the years' numbers is found" {
   expect skipped(["5", "1", "2"]) == 3
   expect skipped(["1.0", "3.0"]) == 2
   expect skipped(["2021", "2019", "2020"]) is none
-  expect skipped(["1", "5", "flood"]) is none
+  expect skipped(["1", "5", "flood"]) == 2
   expect skipped(["9223372036854775807", "09223372036854775807"]) is none
 }
