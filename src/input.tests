@@ -181,13 +181,24 @@ fn Spelling.of(self, name: Str) -> Text {
 
 // A row has the names of different years, however alike, with each year's ways to write its number.
 const year_names: List<List<Text>> = [
-  ["1", "01", "001", "+1", "1.0", "01.00"],
-  ["10", "010", "10.0"],
-  ["0", "00", "0.0"],
+  ["1", "01", "001", "+1", "1.0", "01.00", "1e+00"],
+  ["10", "010", "10.0", "1e+01", "01E+1", "10e+0"],
+  ["0", "00", "0.0", "0e+05", "0e+99999999999999999999"],
   ["-1", "-01"],
   ["1.1"],
   ["1.10"],
   ["1e1"],
+  ["1.0e+01"],
+  ["+1e+01"],
+  ["1e++1"],
+  ["1e+"],
+  ["0e+"],
+  ["0e+x"],
+  ["9000000000000000000", "9e+18"],
+  ["10000000000000000000"],
+  ["10e+18"],
+  ["1e+19"],
+  ["1e+99999999999999999999"],
   ["1 0"],
   ["run 1"],
   ["run1"],
