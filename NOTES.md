@@ -32,7 +32,7 @@
 - A row that only might have a comma in an amount, and an amount with an exponent, are read as they stand, so rule 6 doesn't catch them. README.md has examples.
 - An amount, a year's total losses and an offer's total premiums can each be at most 10^15, so that cents fit in 64 bits. A negative amount or a fraction of a cent is refused.
 - Names of columns, years, offers and layers are compared without regard to case, to spaces around them, to the kind or number of spaces between their words, or to marks that can't be seen. A name with nothing to see is no name. A space in a column's name counts as an underscore.
-- A year whose name is a whole number is the same year however that's written, as in `1`, `01` and `1.0`. Any other name is a label, so `1.1` and `1.10` are two years. Numbered and named years may be mixed.
+- A year's name that isn't a whole number in one of README.md's forms is a label, so `1.1` and `1.10` are two years, and `1e5` and `1.5e+05` aren't numbered. Nor is a number too large for 64 bits. Numbered and named years may be mixed.
 - Each column of simulations is checked by itself, on rows without a loss too. A cell there with nothing to see is empty.
 - A year's rows, or an offer's, needn't be together. Rows of empty cells are skipped.
 - A column with no name has to be empty, in either table. That goes for an unnamed column of row numbers too.
@@ -40,7 +40,7 @@
 - An amount with one to three digits before its point and three after, such as `12.500`, is refused, since the point may mark thousands. `0.500` and `1250.500` are accepted.
 - The offers are refused if they have a named column that isn't known, since it may be a term that matters, or if an offer has two layers of one name.
 - The order of an offer's rows never decides whether it's refused.
-- If the years are all numbered and a number is skipped, there's a warning, and only the listed years count.
+- The warning about skipped years names only the first number that's skipped.
 - Years that tie each have their own rank, in the order of the table. So if the worst years tie, the legend shows the one that's listed last. A rarity is written rounded down, so a sentence says "At" only where the written rarity is exact, and otherwise "Just past".
 - An offer also "becomes cheaper" where it pulls ahead after a tie. One that's cheaper from the mildest year on has no mark.
 - Crossovers of the same two offers that follow each other within a flag's width share one flag, whose sentence begins with their count, even if their rarities are written alike, and then describes the last. It says that the lead changes only if both offers lead in turn, and otherwise how often the one pulls ahead.

@@ -45,6 +45,8 @@ A row of totals would be drawn as the worst year, so a year is refused if its na
 
 Weights aren't applied, so the years are refused if a column's name contains `probability`, `weight`, `frequency` or `return_period`, or is just `rate`, whatever the column holds. Names are compared in the same way, and a space counts as an underscore. **Other columns of weights, such as `Likelihood`, `Probabilities` or `annual_rate`, get through,** and are ignored as `exchange_rate` is.
 
+**There's a warning whenever the numbered years skip a number,** whatever named years there are, since only the listed years count. Numbering may start anywhere. `1`, `01` and `1.0` are one year. Digits, then `e+` or `E+`, then digits are that whole number, so `1e+05` and `100000` are one year too. A number that's too large for a year is just a name.
+
 Rows with the same year are added together, so **give each simulation's years their own names,** such as `1-1`, `1-2` and `2-1`. The years are refused if one year's rows have different values in a column named `sim`, `simulation`, `trial`, `run`, `sample` or `iteration`, with or without `_id`. The values are compared as years' names are, so `1` and `01` are the same, and empty cells are passed over.
 
 **The offers** have a row for each layer:

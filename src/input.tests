@@ -328,7 +328,8 @@ test "a table is refused just when it would add two simulations into one year" (
       continue
     }
 
-    expect message.starts_with("line {at + 2}: year '{unicode.trim(row.cell(row.year))}' ")
+    name = if at % 2 == 0 { row.cell(row.year).upper_ascii() } else { row.cell(row.year) }
+    expect message.starts_with("line {at + 2}: year '{unicode.trim(name)}' ")
     expect clashes.any(which => message.contains(" in the column '{columns[which]}',"))
     return
   }

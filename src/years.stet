@@ -31,11 +31,10 @@ pub fn mildest_first(take years: List<Year>) -> List<Year> {
   years
 }
 
-// If the years are all numbered, returns the first number that they skip. Loss models often leave
-// out the years without losses, which would make every other year look more common than it is.
+// Returns the first number that the numbered years skip. Loss models often leave out the years
+// without losses, which would make every other year look more common than it is.
 pub fn first_skipped_number(years: [Year]) -> Int? {
-  var numbers = List<Int>()
-  for year in years { numbers.push(try names.year_number(year.name)) }
+  var numbers = years.filter_map(year => names.year_number(year.name))
   numbers.sort()
   numbers.dedup()
   for at in 1..numbers.size {
