@@ -164,6 +164,22 @@ test "a 0 that meant unlimited isn't drawn as a layer that pays nothing" with sc
   )
 }
 
+test "a plus sign doesn't let a thousands mark through" with scenarios {
+  expect_refused(
+    "year,loss\n1,+12.500\n2,\n",
+    one_layer,
+    "years: line 2: the loss '+12.500' could mean 12500 or 12.50, so write one of those",
+  )
+
+  advice = "looks like one amount in two columns. Write amounts without commas"
+  expect_refused("year,loss,note\n1,+12,000\n", one_layer, "years: line 2: '+12,000' {advice}")
+  expect_refused(
+    "year,loss\n1,200\n2,\n",
+    "A,P,+12,000,100,1000\n",
+    "offers: line 2: '+12,000' {advice}",
+  )
+}
+
 test "other columns, other totals, other zeros and mixed years are still read" with scenarios {
   with_tool(() => {
     write_file(
