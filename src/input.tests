@@ -441,6 +441,42 @@ test "an amount that can only mean one thing is read" (count: u32) {
   }
 }
 
+// Amounts that are fine, that are refused, or that are refused only beside certain others.
+const tricky_amounts: [Str] = [
+  "0", "7", "12", "999", "1000", "012", "000", "050", "000.50", "12.00", "1250.50", "0.500", ".500",
+  "12.500", "999.000", "012.500", "1250.500", "1.005", "1e+05", "1000000000000000.01",
+]
+
+// What's read from a row of these amounts, or none if it's refused.
+fn read_terms(amounts: [Text]) -> List<Offer>? {
+  header = "offer,layer,premium,deductible,limit,yearly_cap,yearly_deductible,deductible_cap\n"
+  read_offers("{header}A,P,{amounts.join(",")}\n") catch _ { return none }
+}
+
+fn read_loss(amount: Str, note: Str) -> List<Year>? {
+  read_years("year,loss,note\n1,{amount},{note}\n") catch _ { return none }
+}
+
+test "a plus sign changes neither what's read nor what's refused, in either table" {
+  (one, next) = (each(tricky_amounts), each(tricky_amounts))
+  expect read_loss("+{one}", next) == read_loss(one, next)
+
+  for at in 0..5 {
+    var plain: List<Text> = List.filled(6, "5000")
+    plain[at] = one
+    plain[at + 1] = next
+    for (first, last) in [(at, at), (at + 1, at + 1), (at, at + 1)] {
+      var signed = copy plain
+      for place in first..=last { signed[place] = "+{plain[place]}" }
+      expect read_terms(signed) == read_terms(plain)
+    }
+  }
+}
+
+test "a note with a plus sign isn't an amount's thousands" {
+  expect read_loss("12", "+000") == [year("1", [12])]
+}
+
 test "a damaged table is read or refused, without a panic" (position: u16, new_byte: u8?) {
   var damaged = concat([offers_header, "\"A, Ltd\",Base,5.25,10,90,180\nB,,,,,\n"])
   at = Int(position) % damaged.size
