@@ -38,6 +38,7 @@
 - A column with no name has to be empty, in either table. That goes for an unnamed column of row numbers too.
 - A whole amount from 1 to 999 is refused if the next cell is `000`, or is a layer's term such as `050`, with or without cents, since that's probably one amount with a comma. Written with its cents, as in `12.00,000`, it's accepted. If that next cell is a limit or a cap of zero, the message gives the advice for both mistakes.
 - An amount with one to three digits before its point and three after, such as `12.500`, is refused, since the point may mark thousands. `0.500` and `1250.500` are accepted.
+- An amount with a plus sign is refused just where it would be without one. So `12,+000` is refused if the second cell is a layer's term, but not if it's a note.
 - The offers are refused if they have a named column that isn't known, since it may be a term that matters, or if an offer has two layers of one name.
 - The order of an offer's rows never decides whether it's refused.
 - The warning about skipped years names only the first number that's skipped.

@@ -68,6 +68,8 @@ fn Table.name(self, column: Str) -> Str {
   name
 }
 
+fn without_plus(amount: Str) -> Str { amount.trim_prefix("+") }
+
 // Whether these digits could stand before a thousands mark.
 fn could_be_thousands(digits: Str) -> Bool {
   digits.size <= 3 and digits.parse_digits(10) is some(number) and number > 0
@@ -93,10 +95,10 @@ fn Table.refuse_split_thousands(self, column: Str) {
   at = @reader.names.find_where(name => name == column)
     else panic("the columns were checked when the table was opened")
   next = unicode.trim(@reader.row.get(at + 1) else return)
-  group = next.cut('.').0
   next_column = @reader.names[at + 1]
-  is_padded_term =
-    group.starts_with("0") and is_three_digits(group) and term_columns.has(next_column)
+  is_term = term_columns.has(next_column)
+  group = (if is_term { without_plus(next) } else { next }).cut('.').0
+  is_padded_term = is_term and group.starts_with("0") and is_three_digits(group)
   if group != "000" and not is_padded_term { return }
 
   var message =
@@ -111,13 +113,13 @@ fn Table.refuse_split_thousands(self, column: Str) {
 fn Table.optional_amount(self, column: Str) -> Amount? {
   cell = @cell(column)
   if cell.is_empty() { return none }
-  if could_be_thousands(cell) { @refuse_split_thousands(column) }
+  if could_be_thousands(without_plus(cell)) { @refuse_split_thousands(column) }
 
   amount = read_amount(cell)
     else fail @mistake("the {column} '{cell}' isn't an amount such as 1250.50, from 0 to 10^15")
 
   // Much of the world marks thousands with a point.
-  if cell.cut('.') is (whole, some(group))
+  if without_plus(cell).cut('.') is (whole, some(group))
       and could_be_thousands(whole)
       and is_three_digits(group) {
     fail @mistake(
