@@ -313,6 +313,28 @@ test "no line is hidden on a short step of six that were side by side" {
 
 test "no line is hidden by a run of rings" { check_no_line_is_hidden(seesaw(300)) }
 
+test "the rings of two offers don't hide a third offer's line" {
+  years = List.filled_by(200, at => {
+    year("Y{at}", [Money.units(10_000 * (at + 1)), if at % 2 == 0 { 200_050 } else { 200_000 }])
+  })
+
+  offers = [
+    Offer("Dear", [layer("P", 100_000, none, premium: 916_000)]),
+    Offer("Limited", [layer("P", 100_000, 100_000, premium: 900_000)]),
+    Offer("Full", [layer("P", 100_000, none, premium: 900_000)]),
+  ]
+  case = Case { years, offers }
+  panel = case.panels()[0]
+  screen = Screen(panel.shapes)
+  color = color_of(panel, offers[0])
+  unseen = walk(line_of(panel, offers[0]))
+    .split_where(((x, y)) => screen.shows(color, x, y))
+    .map(run => stride * F64(run.size))
+  expect unseen.filter(length => length > longest_unseen) == []
+  check_costs(case)
+  check_marks(case)
+}
+
 test "two lines are both seen where they share only a few pixels of a step" {
   // One line steps up from $0 to $100, and the other from its premium. A dollar is 0.75 pixels.
   premium = Money.units(each(8000, 9000, 9200))
