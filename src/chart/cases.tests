@@ -2,7 +2,7 @@
 // `split_year`, which is proved, and not from a Comparison.
 import random
 import /src/comparison { Comparison }
-import /src/cover { Layer, Offer }
+import /src/cover { Ceiling, Layer, Offer }
 import /src/money { Amount, Money }
 import /src/samples { layer, year }
 import /src/years { Year }
@@ -151,4 +151,28 @@ pub fn close_quotes(seed: u64) -> Case {
   })
 
   Case { years, offers }
+}
+
+// Offers whose premiums differ by these many dollars, on years that each cost `rise` dollars more
+// than the last. The first offer has a limit, so it's dearer than the second in every other year.
+pub fn tying_pair(year_count: Int, rise: Int, differences: [Int]) -> Case {
+  years = List.filled_by(year_count, at => {
+    year("Y{at}", [dollars(rise * at), dollars(2_000_000 + 50 * (at % 2))])
+  })
+
+  offers = List.filled_by(differences.size, at => {
+    limit: Ceiling? = if at == 0 { 1_000_000 } else { none }
+    Offer("O{at}", [layer("Only", 1_000_000, limit, none, dollars(50_000 + differences[at]))])
+  })
+
+  Case { years, offers }
+}
+
+// Two offers whose rings run together, and up to four more within about 8 pixels of them.
+pub fn ring_band(seed: u64) -> Case {
+  var rng = random.new(seed)
+  others = List.filled_by(1 + rng.below(4), _ => 1000 * (rng.below(81) - 40))
+  var case = tying_pair(60 + rng.below(240), 100 + rng.below(3000), [0, 0] + others)
+  rng.shuffle(edit case.offers)
+  case
 }

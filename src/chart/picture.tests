@@ -3,7 +3,10 @@ import /src/cover { Offer }
 import /src/money { Money, exact }
 import /src/samples { layer, year }
 import /src/years { Year }
-import ./cases { Case, Losses, Standing, Sketch, any_market, close_quotes, contest, market, seesaw }
+import ./cases {
+  Case, Losses, Standing, Sketch, any_market, close_quotes, contest, market, ring_band, seesaw,
+  tying_pair,
+}
 import ./reading { Panel, Plot, Shape, amount_in, is_near, number_in, page_height, rounding }
 import ./screen { Screen, stride, walk }
 
@@ -215,7 +218,8 @@ const longest_unseen = 40.0
 
 data Place { x: F64, y: F64, is_shared: Bool, is_seen: Bool }
 
-// Follows each offer's line, and looks for its color wherever another's lies on any of its width.
+// Follows each offer's line, and looks for its color all along it, whatever is drawn over it. It
+// also has to show in each stretch where another's line lies on any of its width, if there's room.
 fn check_no_line_is_hidden(case: Case) {
   panel = case.panels()[0]
   screen = Screen(panel.shapes)
@@ -234,15 +238,16 @@ fn check_no_line_is_hidden(case: Case) {
       Place { x, y, is_shared, is_seen: across.any(by => screen.shows(color, x + by, y + by)) }
     })
 
-    for stretch in places.chunks_by(place => place.is_shared) {
-      if not stretch[0].is_shared { continue }
+    too_long = places
+      .split_where(place => place.is_seen)
+      .filter(unseen => { stride * F64(unseen.size) > longest_unseen })
+
+    missed = places.chunks_by(place => place.is_shared).filter(stretch => {
       has_room = stride * F64(stretch.size) >= length_for_each_color * F64(case.offers.size)
-      expect stretch.split_where(place => place.is_seen).filter_map(unseen => {
-        is_lost =
-          stride * F64(unseen.size) > longest_unseen or (has_room and unseen.size == stretch.size)
-        if is_lost { some((offer.name, unseen[0], unseen[unseen.size - 1])) } else { none }
-      }) == []
-    }
+      stretch[0].is_shared and has_room and not stretch.any(place => place.is_seen)
+    })
+
+    expect (too_long + missed).map(lost => (offer.name, lost[0], lost[lost.size - 1])) == []
   }
 }
 
@@ -324,15 +329,45 @@ test "the rings of two offers don't hide a third offer's line" {
     Offer("Full", [layer("P", 100_000, none, premium: 900_000)]),
   ]
   case = Case { years, offers }
-  panel = case.panels()[0]
-  screen = Screen(panel.shapes)
-  color = color_of(panel, offers[0])
-  unseen = walk(line_of(panel, offers[0]))
-    .split_where(((x, y)) => screen.shows(color, x, y))
-    .map(run => stride * F64(run.size))
-  expect unseen.filter(length => length > longest_unseen) == []
+  check_no_line_is_hidden(case)
   check_costs(case)
   check_marks(case)
+}
+
+test "no line is hidden by a band of rings, wherever it runs through it" (seed: u64) {
+  check_no_line_is_hidden(ring_band(seed))
+}
+
+test "lines that run side by side through a band of rings don't hide the rings" {
+  // A pixel is $5,000, so the lines are 3 pixels apart.
+  case = tying_pair(200, 100, [0, 0, 15_000, -15_000, 30_000, -30_000])
+  check_no_line_is_hidden(case)
+
+  panel = case.panels()[0]
+  screen = Screen(panel.shapes)
+  rings = panel.all("circle").filter(circle => circle.get("r") == "4")
+  expect rings.size > 90
+  for ring in rings {
+    expect List.filled_by(24, at => F64(15 * at).to_radians()).any(angle => {
+      (x, y) = (ring.number("cx") + 4.0 * angle.cos(), ring.number("cy") + 4.0 * angle.sin())
+      screen.color_at(x, y) == ring.get("stroke")
+    })
+  }
+}
+
+test "no line is hidden by the axis, or where it climbs past others' stems, rings and dots" {
+  // The uninsured line runs along the axis, and then climbs. A dollar is 0.3 pixels.
+  (year_count, bad_years) = each((2, 1), (4, 2), (2000, 700))
+  years = List.filled_by(year_count, at => {
+    year("Y{at}", [Money.units(100_000 * (bad_years - at).clamp(0, 10) / min(bad_years, 10))])
+  })
+
+  gap = each(1500, 2500, 3000, 4000)
+  flat = List.filled_by(5, at => {
+    Offer("O{at}", [layer("All", 0, none, premium: Money.units(20_000 + gap * at))])
+  })
+
+  check_no_line_is_hidden(Case { years, offers: [Offer("None", [])] + flat })
 }
 
 test "two lines are both seen where they share only a few pixels of a step" {
