@@ -45,7 +45,7 @@
 - Years that tie each have their own rank, in the order of the table. So if the worst years tie, the legend shows the one that's listed last. A rarity is written rounded down, so a sentence says "At" only where the written rarity is exact, and otherwise "Just past".
 - An offer also "becomes cheaper" where it pulls ahead after a tie. One that's cheaper from the mildest year on has no mark.
 - Crossovers of the same two offers that follow each other within a flag's width share one flag, whose sentence begins with their count, even if their rarities are written alike, and then describes the last. It says that the lead changes only if both offers lead in turn, and otherwise how often the one pulls ahead.
-- All cost lines are equally wide. Where they touch, they take turns on top, for 6 pixels each, or 3 where the stretch is short. Those turns are drawn over any ring or dot there.
+- All cost lines are equally wide. Where they touch, they take turns on top, for 6 pixels each, or 3 where the stretch is short. Those turns are drawn over any ring or dot there. The axis and the flags' stems run behind the lines.
 - With more than 50 years, a bar is the average of neighboring years, apart from the nine worst. The stretch that rests on ten years or fewer has a gray ground.
 - Who pays is drawn on an even scale, the same for every offer. The cost scale is compressed, and says so, when the highest cost is over eight times the lowest median cost above zero.
 - In the ledger, a name that a spreadsheet would run as a formula gets a ' before it.

@@ -5,7 +5,7 @@ import /src/rarity { Rarity, position_at }
 import ./axes {
   MoneyAxis, legend_left, page_left, page_right, plot_area, plot_left, plot_right, x_of,
 }
-import ./canvas { Area, Canvas, Pen, Point }
+import ./canvas { Area, Canvas, Pen, Point, ink }
 import ./marks { Marks }
 import ./turns { take_turns }
 import ./uprights { Uprights }
@@ -79,6 +79,14 @@ pub fn draw(
   axes.draw_rarity_grid(edit canvas, plot, year_count)
   scale.draw(edit canvas, plot, currency)
   uprights.draw(edit canvas, note_end + 8.0, plot.bottom)
+  marks.draw_flags(edit canvas, comparison, plot, scale)
+  axis_end = axes.draw_rarity_labels(
+    edit canvas,
+    plot.bottom,
+    year_count,
+    "How often a year costs this much or more",
+  )
+
   chosen = one_ins.map(one_in => position_at(one_in, year_count))
   quoted = Set.of(chosen + marks.quoted_positions(year_count))
   lines = comparison.outcomes.map(outcome => staircase(outcome.costs, plot, scale, quoted))
@@ -87,15 +95,12 @@ pub fn draw(
     canvas.circle(points[points.size - 1], 3.5, pen_of(at).color, pen_of(at))
   }
 
-  marks.draw(edit canvas, comparison, plot, scale)
-  axis_end = axes.draw_rarity_labels(
-    edit canvas,
-    plot.bottom,
-    year_count,
-    "How often a year costs this much or more",
-  )
+  rings = marks.rings(comparison, plot, scale)
+  for ring in rings {
+    canvas.circle(ring, 4.0, "white", Pen { color: ink, width: 1.5 })
+  }
 
-  // These come last, since the dots, the rings and the axis can cover a shared stretch too.
+  // These come last, since the dots and the rings can cover a shared stretch too.
   for turn in take_turns(lines, line_width) { canvas.line(turn.points, pen_of(turn.line)) }
 
   legend_end = draw_legend(edit canvas, plot.top - 6.0, comparison.outcomes, currency, one_ins)

@@ -56,26 +56,45 @@ pub fn Marks.height(self) -> F64 {
   F64(highest_lane + 1) * flag_spacing
 }
 
-// Draws a ring where the two lines meet at each crossover, and a flag above the first of each
-// group.
-pub fn Marks.draw(self, edit canvas: Canvas, comparison: Comparison, plot: Area, scale: MoneyAxis) {
+// Where the two lines meet.
+fn place_of(crossover: Crossover, comparison: Comparison, plot: Area, scale: MoneyAxis) -> Point {
+  Point {
+    x: x_of(Rarity.at(crossover.position, comparison.years.size)),
+    y: scale.y_of(comparison.outcomes[crossover.cheaper].costs[crossover.position], plot),
+  }
+}
+
+// Draws a flag above the first crossover of each group, with a stem down to it.
+pub fn Marks.draw_flags(
+  self,
+  edit canvas: Canvas,
+  comparison: Comparison,
+  plot: Area,
+  scale: MoneyAxis,
+) {
   for flag in @flags {
-    rings = flag.crossovers.map(crossover => Point {
-      x: x_of(Rarity.at(crossover.position, comparison.years.size)),
-      y: scale.y_of(comparison.outcomes[crossover.cheaper].costs[crossover.position], plot),
-    })
+    foot = place_of(flag.crossovers[0], comparison, plot, scale)
+    canvas.down(flag.x, flag.center(plot).y, foot.y, Pen { color: muted_ink, dashes: "2 3" })
+  }
 
-    canvas.down(flag.x, flag.center(plot).y, rings[0].y, Pen { color: muted_ink, dashes: "2 3" })
+  for at, flag in @flags { draw_number(edit canvas, flag.center(plot), at + 1) }
+}
 
+// The center of the ring for each crossover. Those of a group that are under a pixel apart share
+// one.
+pub fn Marks.rings(self, comparison: Comparison, plot: Area, scale: MoneyAxis) -> List<Point> {
+  var rings = List<Point>()
+  for flag in @flags {
     var last_x = F64.min_value()
-    for ring in rings {
+    for crossover in flag.crossovers {
+      ring = place_of(crossover, comparison, plot, scale)
       if ring.x - last_x < 1.0 { continue }
-      canvas.circle(ring, 4.0, "white", Pen { color: ink, width: 1.5 })
+      rings.push(ring)
       last_x = ring.x
     }
   }
 
-  for at, flag in @flags { draw_number(edit canvas, flag.center(plot), at + 1) }
+  rings
 }
 
 fn Flag.center(self, plot: Area) -> Point {
