@@ -10,7 +10,7 @@
 4. Every year that I supplied counts once, and a worse year is never shown as more ordinary than a milder one.
 5. An offer is marked as becoming cheaper than another exactly where it does, premiums included.
 6. A table with a mistake in it is refused, and never drawn as if it were right. That includes a year with `total` in its name, a column of the years that's named as a weight, a limit, a yearly cap or a deductible cap of zero, and a deductible cap on any layer but an offer's lowest, wherever they stand.
-7. With up to six offers, no offer's line is hidden by the others, and each stands at its true costs.
+7. With up to six offers, neither lines nor rings hide an offer's line. Its color is seen at least every 40 pixels along it, and it stands at its true costs.
 8. I'm never left with a shortfall that a higher layer which drops down had room for, in both its limit and its yearly cap.
 9. Nothing on the chart is untrue of an offer's terms.
 10. A cost that's given for a rarity is where that offer's line stands there, to the cent, premiums included. That includes a cost that a sentence gives "At" a rarity.
@@ -46,6 +46,7 @@
 - An offer also "becomes cheaper" where it pulls ahead after a tie. One that's cheaper from the mildest year on has no mark.
 - Crossovers of the same two offers that follow each other within a flag's width share one flag, whose sentence begins with their count, even if their rarities are written alike, and then describes the last. It says that the lead changes only if both offers lead in turn, and otherwise how often the one pulls ahead.
 - All cost lines are equally wide. Where they touch, they take turns on top, for 6 pixels each, or 3 where the stretch is short. Those turns are drawn over any ring or dot there. The axis and the flags' stems run behind the lines.
+- Where rings or dots would keep a line out of sight for over 30 pixels, it's drawn over them for 3 pixels in every 6.
 - With more than 50 years, a bar is the average of neighboring years, apart from the nine worst. The stretch that rests on ten years or fewer has a gray ground.
 - Who pays is drawn on an even scale, the same for every offer. The cost scale is compressed, and says so, when the highest cost is over eight times the lowest median cost above zero.
 - In the ledger, a name that a spreadsheet would run as a formula gets a ' before it.

@@ -5,7 +5,7 @@
 - **each offer's cost to the client,** premiums included, against rarity, with a mark wherever one offer becomes cheaper than another
 - **who pays under each offer,** shaded by each layer and by what the client keeps: its deductibles, what fell to it once a cap was spent, and what no layer reaches.
 
-Where offers cost the same, or nearly, their line alternates between their colors. So **with up to six offers,** no line hides another, though a shared stretch needs about 3 pixels for each color. From the seventh offer on, the colors repeat, in dashed lines, and may not be told apart.
+Where offers cost the same, or nearly, their line alternates between their colors. A line also shows through the rings that mark crossovers, where they crowd together. So **with up to six offers,** each line's color is seen at least every 40 pixels, though a shared stretch needs about 3 pixels for each color. From the seventh offer on, the colors repeat, in dashed lines, and may not be told apart.
 
 ## Running it
 Build it with `stet release -o out/whopays`, and try it on the example, which has 500 made-up years and three offers:
@@ -115,7 +115,7 @@ The proofs start after the tables have been read, and stop at the figures. They 
 - **The exact shares where a layer drops down.** The rules above on limits and shortfalls are proved for one loss at a time. It's only tested that the year's figures are the sum of those losses' shares, taken in order, and that the lowest layer with room takes a shortfall first. Generated offers with all three terms are compared with a model that goes cent by cent.
 - **Reading the tables,** and refusing their other mistakes, which include rows of totals, columns of weights, years that mix simulations, a limit or a cap of zero, and anything but yes or no under `drops_down`. Generated tables are read back with their rows and columns in different orders, and their names spelled in different ways.
 - **The picture.** src/chart/picture.tests reads the finished SVG by its own labels and legends, for generated tables and for samples of up to 2,000 years. It measures every cost line, ring, flag and shaded band against the proved shares, to a hundredth of a pixel, except that a step or a ring may be merged with one about a pixel to its side. With no such allowance, it finds both lines at the costs that a sentence gives "At" a rarity. It also checks the legends, the sentences and what the footnote says of dropping down. Latin, Greek and Cyrillic names are tested to fit the page in Arial's widths. Other scripts and typefaces aren't.
-- **That no line is hidden.** For up to six generated offers that are alike or close, the tests work out which color ends up on top. They find each offer's in every shared stretch with 3 pixels for each offer, and at least every 40 pixels along it.
+- **That no line is hidden.** For up to six generated offers that are alike or close, the tests work out which color ends up on top. They find each offer's in every shared stretch with 3 pixels for each offer, and at least every 40 pixels along its whole line. For offers that run through a band of rings, they check the 40 pixels.
 - **`--at`,** apart from working out a cost: reading the list, refusing a wrong one, and putting each cost in the right row. The picture's tests find each line at its legend's cost where an upright crosses it, with no allowance for merged steps, and find that nothing touches an upright's label. A script compares the table and the legends with a separate model's, for up to 250,000 years.
 - **The ledger.** A script compares every figure in the built program's ledger with a separate model's, for up to 10,000 years. It checks the chart's sentences and worst bars for up to 250,000.
 - **The rest:** the order of years that tie, the warning about skipped years, the exit codes and saving the output.

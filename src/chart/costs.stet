@@ -90,9 +90,10 @@ pub fn draw(
   chosen = one_ins.map(one_in => position_at(one_in, year_count))
   quoted = Set.of(chosen + marks.quoted_positions(year_count))
   lines = comparison.outcomes.map(outcome => staircase(outcome.costs, plot, scale, quoted))
+  dots = lines.map(points => points[points.size - 1])
   for at, points in lines {
     canvas.line(points, pen_of(at))
-    canvas.circle(points[points.size - 1], 3.5, pen_of(at).color, pen_of(at))
+    canvas.circle(dots[at], 3.5, pen_of(at).color, pen_of(at))
   }
 
   rings = marks.rings(comparison, plot, scale)
@@ -100,8 +101,10 @@ pub fn draw(
     canvas.circle(ring, 4.0, "white", Pen { color: ink, width: 1.5 })
   }
 
-  // These come last, since the dots and the rings can cover a shared stretch too.
-  for turn in take_turns(lines, line_width) { canvas.line(turn.points, pen_of(turn.line)) }
+  // These come last, since the dots and the rings can cover a line too.
+  for turn in take_turns(lines, line_width, rings + dots) {
+    canvas.line(turn.points, pen_of(turn.line))
+  }
 
   legend_end = draw_legend(edit canvas, plot.top - 6.0, comparison.outcomes, currency, one_ins)
   marks.explain(edit canvas, max(axis_end, legend_end) + 12.0, comparison, currency)

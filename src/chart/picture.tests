@@ -216,14 +216,14 @@ test "offers with the same terms all have their colors in the plot" {
 const length_for_each_color = 3.0
 const longest_unseen = 40.0
 
-data Place { x: F64, y: F64, is_shared: Bool, is_seen: Bool }
+data Place { offer: Text, x: F64, y: F64, is_shared: Bool, is_seen: Bool }
 
-// Follows each offer's line, and looks for its color all along it, whatever is drawn over it. It
-// also has to show in each stretch where another's line lies on any of its width, if there's room.
-fn check_no_line_is_hidden(case: Case) {
+// Follows each offer's line, and notes where its color shows, whatever is drawn over it, and where
+// another's line lies on any of its width. It looks at this many places across the line.
+fn follow_lines(case: Case, looks: Int = 3) -> List<List<Place>> {
   panel = case.panels()[0]
   screen = Screen(panel.shapes)
-  for offer in case.offers {
+  case.offers.map(offer => {
     color = color_of(panel, offer)
     line = line_of(panel, offer)
     others = Screen(
@@ -232,22 +232,34 @@ fn check_no_line_is_hidden(case: Case) {
 
     // Lines only go right and up, so a diagonal always crosses them.
     edge = line.number("stroke-width") / 2.0 - 0.5
-    across = [0.0, -edge, edge]
-    places = walk(line).map(((x, y)) => {
+    across = List.filled_by(looks, at => edge * (2.0 * F64(at) / F64(looks - 1) - 1.0))
+    walk(line).map(((x, y)) => {
       is_shared = across.any(by => others.color_at(x + by, y + by) is not none)
-      Place { x, y, is_shared, is_seen: across.any(by => screen.shows(color, x + by, y + by)) }
+      is_seen = across.any(by => screen.shows(color, x + by, y + by))
+      Place { offer: offer.name, x, y, is_shared, is_seen }
     })
+  })
+}
 
-    too_long = places
-      .split_where(place => place.is_seen)
-      .filter(unseen => { stride * F64(unseen.size) > longest_unseen })
+fn ends_of(stretches: [[Place]]) -> List<(Place, Place)> {
+  stretches.map(stretch => (stretch[0], stretch[stretch.size - 1]))
+}
 
+fn check_seen_often(places: [Place]) {
+  unseen = places.split_where(place => place.is_seen)
+  expect ends_of(unseen.filter(stretch => stride * F64(stretch.size) > longest_unseen)) == []
+}
+
+// Each color also has to show in every shared stretch that has room for them all.
+fn check_no_line_is_hidden(case: Case) {
+  for places in follow_lines(case) {
+    check_seen_often(places)
     missed = places.chunks_by(place => place.is_shared).filter(stretch => {
       has_room = stride * F64(stretch.size) >= length_for_each_color * F64(case.offers.size)
       stretch[0].is_shared and has_room and not stretch.any(place => place.is_seen)
     })
 
-    expect (too_long + missed).map(lost => (offer.name, lost[0], lost[lost.size - 1])) == []
+    expect ends_of(missed) == []
   }
 }
 
@@ -334,8 +346,18 @@ test "the rings of two offers don't hide a third offer's line" {
   check_marks(case)
 }
 
+// These lines may graze each other all along, and then `is_shared` can't tell where a stretch ends.
+// They also slope, so that a look at either edge falls partly off the line.
+fn check_ring_band(seed: u64) {
+  for places in follow_lines(ring_band(seed), looks: 7) { check_seen_often(places) }
+}
+
 test "no line is hidden by a band of rings, wherever it runs through it" (seed: u64) {
-  check_no_line_is_hidden(ring_band(seed))
+  check_ring_band(seed)
+}
+
+test "a line is seen in a band of rings where it grazes another, or has only short turns" {
+  check_ring_band(each(171_798_757_375, 1127, 1425, 2535))
 }
 
 test "lines that run side by side through a band of rings don't hide the rings" {

@@ -1,6 +1,6 @@
 // Where lines run together, they take turns to be on top, so that each one's color is seen and none
 // has to move. Making the lower lines wider wouldn't do, since a line can be covered from both
-// sides.
+// sides. A line also takes turns with rings that would hide it for long.
 import ./canvas { Point }
 
 // A short piece of one of the lines, to be drawn again over the rest.
@@ -27,6 +27,8 @@ fn point_at(line: [Point], wanted: F64) -> Point? {
   Point { x: from.x + part * (to.x - from.x), y: from.y + part * (to.y - from.y) }
 }
 
+fn middle_of(line: [Point], step: Int) -> Point? { point_at(line, (F64(step) + 0.5) * step_length) }
+
 // The part of a line from one step up to another, which has to reach into those steps.
 fn piece_of(line: [Point], from_step: Int, to_step: Int) -> List<Point> {
   (from, to) = (F64(from_step) * step_length, F64(to_step) * step_length)
@@ -46,7 +48,7 @@ data Group { lines: List<Int> = [], stacked: Int = 0 }
 fn groups_at(lines: [List<Point>], step: Int, width: F64) -> List<Group> {
   var places = List<(F64, Int)>()
   for at, line in lines {
-    if point_at(line, (F64(step) + 0.5) * step_length) is some(point) { places.push((point.x, at)) }
+    if middle_of(line, step) is some(point) { places.push((point.x, at)) }
   }
 
   var groups = List<Group>(), last_x = F64.min_value()
@@ -84,10 +86,50 @@ fn shared_stretches(lines: [List<Point>], width: F64) -> List<Stretch> {
   stretches
 }
 
+// What has become of a line in one step.
+type Sight = seen | under_line | under_ring
+
+// This is the longest that one of six lines waits for its turn.
+const most_steps_unseen = 5 * most_steps_in_turn
+
+// A ring covers some of a line that's nearer than this to its center.
+const ring_reach = 6.3
+
+fn is_under(ring: Point, point: Point) -> Bool {
+  (ring.x - point.x).powi(2) + (ring.y - point.y).powi(2) < ring_reach.powi(2)
+}
+
+// The pieces of a line to draw over the rings, wherever it would be unseen for too long. `shared`
+// has its sight in each step where it touches other lines.
+fn pieces_over_rings(line: [Point], shared: Map<Int, Sight>, rings: [Point]) -> List<List<Point>> {
+  var steps = List<(Int, Sight)>()
+  for step in step_at(line[0])..=step_at(line[line.size - 1]) {
+    middle = middle_of(line, step) else continue
+    sight: Sight = shared.get(step)
+      else if rings.any(ring => is_under(ring, middle)) { :under_ring } else { :seen }
+    steps.push((step, sight))
+  }
+
+  var pieces = List<List<Point>>()
+  for unseen in steps.split_where(((_, sight)) => sight == :seen) {
+    if unseen.size <= most_steps_unseen { continue }
+    for run in unseen.chunks_by(((_, sight)) => sight) {
+      (start, :under_ring) = run[0] else continue
+
+      // The rings keep every other step. A longer turn could cover all that's seen of one.
+      for step in start..start + run.size by 2 { pieces.push(piece_of(line, step, step + 1)) }
+    }
+  }
+
+  pieces
+}
+
 // Shares out each stretch among its lines, which are all this wide. A short stretch has shorter
 // turns. It may still be too short for them all, so the line that has waited longest goes next.
-pub fn take_turns(lines: [List<Point>], width: F64) -> List<Turn> {
+// `rings` has the center of each ring, or dot of that size, that is drawn over the lines.
+pub fn take_turns(lines: [List<Point>], width: F64, rings: [Point]) -> List<Turn> {
   var turns = List<Turn>(), last_turns = List.filled(lines.size, Int.min_value())
+  var sights = List.filled(lines.size, Map<Int, Sight>())
   for stretch in shared_stretches(lines, width) {
     steps = stretch.to - stretch.from
     count = max(steps.ceil_div(most_steps_in_turn), min(steps, stretch.lines.size))
@@ -96,8 +138,20 @@ pub fn take_turns(lines: [List<Point>], width: F64) -> List<Turn> {
       line = stretch.lines.min_by(line => last_turns[line]) else panic("a stretch has lines")
       last_turns[line] = from
       turns.push(Turn { line, points: piece_of(lines[line], from, to) })
+      for step in from..to {
+        for other in stretch.lines { sights[other][step] = :under_line }
+        sights[line][step] = :seen
+      }
     }
   }
 
-  turns
+  // Turns over the rings go first, so that they can't cut into a short turn at a corner.
+  var over_rings = List<Turn>()
+  for line, points in lines {
+    for piece in pieces_over_rings(points, sights[line], rings) {
+      over_rings.push(Turn { line, points: piece })
+    }
+  }
+
+  over_rings + turns
 }
