@@ -1,7 +1,7 @@
 # Notes
 
 ## Open questions
-- What should `--at` do with a rarity beyond the number of years, such as 1 in 1,000 from 500 years? The ticket takes any number from 1 up, but no line stands there, so rules 3 and 10 allow no cost. For now the whole run is refused as a wrong option, and the message gives the number of years. It could instead give the other rarities, with a warning.
+None.
 
 ## Rules that must always hold
 1. What I keep and what the insurers pay add up to every loss, to the cent, and nobody's share is negative.
@@ -31,7 +31,7 @@
 - A chosen rarity's upright line runs behind the cost lines and the flags. Its label is above them, just left of the line, and is raised where it would meet another. 1 is labeled "1 in 1".
 - A row that only might have a comma in an amount, and an amount with an exponent, are read as they stand, so rule 6 doesn't catch them. README.md has examples.
 - An amount, a year's total losses and an offer's total premiums can each be at most 10^15, so that cents fit in 64 bits. A negative amount or a fraction of a cent is refused.
-- Names of columns, years, offers and layers are compared without regard to case, to spaces around them, to the kind or number of spaces between their words, or to marks that can't be seen. A name with nothing to see is no name. A space in a column's name counts as an underscore.
+- Names of columns, years, offers and layers are compared without regard to case, to spaces around them, to the kind or number of spaces between their words, or to marks that can't be seen. Capitals follow Unicode's default rules, and not Turkish ones. A name with nothing to see is no name. A space in a column's name counts as an underscore.
 - A year's name that isn't a whole number in one of README.md's forms is a label, so `1.1` and `1.10` are two years, and `1e5` and `1.5e+05` aren't numbered. Nor is a number too large for 64 bits. Numbered and named years may be mixed.
 - Each column of simulations is checked by itself, on rows without a loss too. A cell there with nothing to see is empty.
 - A year's rows, or an offer's, needn't be together. Rows of empty cells are skipped.

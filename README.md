@@ -89,6 +89,13 @@ The shortfall left at the top is the client's, under "cap spent", and what it pa
 
 **The order of a year's rows can now matter,** since its losses happen in that order. With the 800 first, Primary still has its cap for the one loss that's too large for Umbrella's limit, and the client keeps 190 in place of 390. So list each year's losses as they happen, and don't sort them by size. The order changes no figure of an offer in which no layer drops down.
 
+## Other limits
+- Other columns of simulations, such as `sim_no`, aren't noticed. Nor are mixed currencies, repeated rows or a last cell that's cut short.
+- Ditto marks (`"`) quote the text between them, so any rows there are lost.
+- A date or `NA` is a year of its own, and `1.000` is year 1.
+- Names don't follow Turkish rules for capitals, so `Işık` and `IŞIK` are two names.
+- A bar starts halfway from the year before, while the cost line steps up only at the year itself.
+
 ## How far to trust it
 **Proved,** for any years and offers once they've been read:
 - The client's and the layers' shares add up to each loss, and to each year, to the cent. None is negative.
