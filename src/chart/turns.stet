@@ -92,7 +92,8 @@ type Sight = seen | under_line | under_ring
 // This is the longest that one of six lines waits for its turn.
 const most_steps_unseen = 5 * most_steps_in_turn
 
-// A ring covers some of a line that's nearer than this to its center.
+// A ring covers some of a line that's nearer than this to its center. Rings and dots are under 5
+// pixels in outer radius, and half a line's width comes on top.
 const ring_reach = 6.3
 
 fn is_under(ring: Point, point: Point) -> Bool {
