@@ -589,3 +589,23 @@ test "each optional term is read into its own layer, whichever columns there are
 
   expect read_offers(table_of(cells, 0))[0].layers == expected
 }
+
+test "a column of the years that's named as a layer's term is checked for thousands as one" {
+  next = each("050", "+000", "000")
+  expect years_mistake("year,loss,{each("premium", "limit")}\n1,12,{next}\n")
+    == "line 2: '12,{next}' looks like one amount in two columns. Write amounts without commas"
+}
+
+test "a row's mistakes are reported in a fixed order, whatever the order of the columns" (
+  turn: u8,
+) {
+  columns: List<Text> = [
+    "offer", "drops_down", "layer", "premium", "deductible", "limit", "yearly_cap",
+    "yearly_deductible", "deductible_cap",
+  ]
+  right: List<Text> = ["A", "no", "P", "5", "5", "5", "5", "5", "5"]
+  wrong: List<Text> = ["", "?", "", "?", "?", "?", "?", "?", "?"]
+  first = each(0..columns.size)
+  message = offers_mistake(table_of([columns, right[..first] + wrong[first..]], turn), header: "")
+  expect message.starts_with("line 2: ") and message.contains(" {columns[first]} ")
+}

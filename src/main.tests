@@ -624,3 +624,102 @@ test "a reader that goes away ends the tool with 141" with scenarios {
     expect process.wait_for_exit(1m) == 141
   })
 }
+
+test "a spreadsheet's export is read, however its names are spelled" with scenarios {
+  years = "\u{feff}Cause, Loss ,Year,\r\n\"fire, small\",300,Storm B,\r\n,,,\r\n"
+    + "flood,100,Storm A,\r\n,,Calm,\r\nhail,200,STORM  A,\r\n"
+  offers = """
+    Offer,Layer,Premium,Deductible,Limit,Yearly Cap
+    Big Co,Top,2.50,150,100,
+    BIG  CO,Base,10,20,130,160
+    """
+  ledger = """
+    year,one_in,losses,offer,cost_with_premiums,payer,part,pays
+    Calm,1.00,0.00,Big Co,12.50,client,deductibles,0.00
+    Calm,1.00,0.00,Big Co,12.50,client,cap spent,0.00
+    Calm,1.00,0.00,Big Co,12.50,client,uninsured,0.00
+    Calm,1.00,0.00,Big Co,12.50,insurer,Base,0.00
+    Calm,1.00,0.00,Big Co,12.50,insurer,Top,0.00
+    Storm B,1.50,300.00,Big Co,82.50,client,deductibles,20.00
+    Storm B,1.50,300.00,Big Co,82.50,client,cap spent,0.00
+    Storm B,1.50,300.00,Big Co,82.50,client,uninsured,50.00
+    Storm B,1.50,300.00,Big Co,82.50,insurer,Base,130.00
+    Storm B,1.50,300.00,Big Co,82.50,insurer,Top,100.00
+    Storm A,3.00,300.00,Big Co,102.50,client,deductibles,40.00
+    Storm A,3.00,300.00,Big Co,102.50,client,cap spent,50.00
+    Storm A,3.00,300.00,Big Co,102.50,client,uninsured,0.00
+    Storm A,3.00,300.00,Big Co,102.50,insurer,Base,160.00
+    Storm A,3.00,300.00,Big Co,102.50,insurer,Top,50.00
+
+    """
+  expect_ledger(years, offers, ledger)
+}
+
+test "the largest losses and premiums give costs to the cent" with scenarios {
+  years = "year,loss\n1,999999999999999.99\n2,0.01\n1,0.01\n"
+  offers = offers_header + "Dear,P,1000000000000000,999999999999999.98,,\n=1+1,,,,,\n"
+  rows = """
+    1,Dear,1000000000000000.01
+    "1","'=1+1","0.01"
+    2,Dear,1999999999999999.99
+    "2","'=1+1","1000000000000000.00"
+    """
+  expect_costs(years, offers, "2,1", rows)
+}
+
+const three_years = "year,loss\n1,200\n2,\n3,900\n"
+
+test "a year without losses counts toward the rarest that can be chosen" with scenarios {
+  with_tool(() => {
+    write_file("years", three_years)
+    write_file("offers", offers_header + one_layer)
+    expect run_command("years offers --at 2,4")
+      == refusal(2, "--at asks for 1 in 4, but 3 years can show nothing rarer than 1 in 3")
+  })
+}
+
+test "layers that overlap by a cent are refused" with scenarios {
+  expect_refused(
+    three_years,
+    "A,Excess,5,1099.99,5000,\nA,Primary,10,100,1000,\n",
+    "offers: in the offer 'A', 'Excess' overlaps 'Primary'. A layer's deductible has to be at "
+      + "least the deductible plus the limit of the one below",
+  )
+}
+
+test "an offer isn't drawn without a term that can't be applied" with scenarios {
+  expect_refused(
+    three_years,
+    "A,P,10,100,1000,,50\n",
+    "offers: the column 'share' isn't a term that can be applied",
+    header: "offer,layer,premium,deductible,limit,yearly_cap,share\n",
+  )
+}
+
+test "a limit of 000 is refused both as thousands and as a zero" with scenarios {
+  expect_refused(
+    three_years,
+    "A,P,10,100,000,\n",
+    "offers: line 2: '100,000' looks like one amount in two columns. Write amounts without "
+      + "commas. If it's two amounts, the limit '000' would make the layer pay nothing. "
+      + "Leave the cell empty for unlimited",
+  )
+}
+
+test "a 000 under drops_down is refused under that name, and not as thousands" with scenarios {
+  expect_refused(
+    three_years,
+    "A,P,10,100,900,900,000\n",
+    "offers: line 2: '000' under drops_down has to be yes or no",
+    header: "offer,layer,premium,deductible,limit,yearly_cap,drops_down\n",
+  )
+}
+
+test "the ledger isn't saved over an input" with scenarios {
+  with_tool(() => {
+    write_file("years", three_years)
+    write_file("offers", offers_header + one_layer)
+    expect run_command("years offers --csv -o ./offers") == refusal(2, "--out is one of the inputs")
+    expect read_file("offers") == offers_header + one_layer
+  })
+}
