@@ -2,6 +2,7 @@
 import csv
 import unicode
 import ./cover { Ceiling, Layer, Offer }
+import ./input/offer_columns { Column, holds_amounts, holds_ceilings }
 import ./money { Amount, Money }
 import ./names
 import ./years { Year }
@@ -14,19 +15,19 @@ fn mistake_at(line: Int, message: Str) -> Mistake { Mistake { message: "line {li
 fn malformed(error: csv.ParseError) -> Mistake { mistake_at(error.line, "{error.kind.message()}") }
 
 // A table that's read a row at a time, with its cells found by their columns' names.
-type Table { reader: csv.Reader }
+type Table { reader: csv.Reader, optional_columns: List<Text> }
 
-fn Table.new(text: Str, columns: [Str]) -> Table {
+fn Table.new(text: Str, required_columns: [Text], optional_columns: [Text]) -> Table {
   var reader = csv.named_reader(text, ',') catch e { fail malformed(e) }
   reader.rename_columns(name => names.key(name).replace(" ", "_")) catch e { fail malformed(e) }
 
-  for column in columns {
+  for column in required_columns {
     if not reader.names.any(name => name == column) {
       fail Mistake { message: "the first line has to name the column '{column}'" }
     }
   }
 
-  Table { reader }
+  Table { reader, optional_columns }
 }
 
 // Moves to the next row, passing over the rows of empty cells that spreadsheets leave.
@@ -58,7 +59,7 @@ fn Table.mistake(self, message: Str) -> Mistake { mistake_at(@reader.line, messa
 // An optional column that's left out is empty in every row.
 fn Table.cell(self, column: Str) -> Str {
   cell = @reader.get(column)
-  if cell is none and optional_columns.has(column) { return "" }
+  if cell is none and @optional_columns.any(name => name == column) { return "" }
   unicode.trim(cell else panic("the columns were checked when the table was opened"))
 }
 
@@ -77,9 +78,6 @@ fn could_be_thousands(digits: Str) -> Bool {
 
 fn is_three_digits(text: Str) -> Bool { text.size == 3 and text.parse_digits(10) is not none }
 
-const ceiling_columns: [Str] = ["limit", "yearly_cap", "deductible_cap"]
-const term_columns: [Str] = ["premium", "deductible", "yearly_deductible"] + ceiling_columns
-
 fn zero_ceiling_message(column: Str, cell: Str) -> Text {
   if column == "deductible_cap" {
     return "the {column} '{cell}' would waive the whole deductible. Leave the cell empty for no cap"
@@ -96,14 +94,14 @@ fn Table.refuse_split_thousands(self, column: Str) {
     else panic("the columns were checked when the table was opened")
   next = unicode.trim(@reader.row.get(at + 1) else return)
   next_column = @reader.names[at + 1]
-  is_term = term_columns.has(next_column)
+  is_term = holds_amounts(next_column)
   group = (if is_term { without_plus(next) } else { next }).cut('.').0
   is_padded_term = is_term and group.starts_with("0") and is_three_digits(group)
   if group != "000" and not is_padded_term { return }
 
   var message =
     "'{@cell(column)},{next}' looks like one amount in two columns. Write amounts without commas"
-  if term_columns.has(column) and ceiling_columns.has(next_column) and read_amount(next) == 0 {
+  if holds_amounts(column) and holds_ceilings(next_column) and read_amount(next) == 0 {
     message.add(". If it's two amounts, {zero_ceiling_message(next_column, next)}")
   }
 
@@ -186,7 +184,7 @@ fn SimulationColumn.refuse_change(edit self, table: Table, year_key: Str) {
 
 // Reads a row for each loss. A row with an empty loss only says that its year exists.
 pub fn read_years(text: Str) -> List<Year> {
-  var table = Table(text, ["year", "loss"]), years = Map<Text, Year>()
+  var table = Table(text, ["year", "loss"], []), years = Map<Text, Year>()
   if table.reader.names.first_where(column => is_weight(column)) is some(column) {
     fail Mistake {
       message: "the column '{column}' looks like a weight, but the years must be equally likely. "
@@ -216,21 +214,18 @@ pub fn read_years(text: Str) -> List<Year> {
   years.values()
 }
 
-const required_columns: [Str] = ["layer", "premium", "deductible", "limit", "yearly_cap"]
-const optional_columns: [Str] = ["drops_down", "deductible_cap", "yearly_deductible"]
-const layer_columns: [Str] = required_columns + optional_columns
-
 // An offer whose rows are still being read.
 data Draft { name: Text, layers: List<Layer> = [] }
 
 // Reads a row for each layer. A row with only a name says that its offer exists, which is how to
 // compare with having no insurance.
 pub fn read_offers(text: Str) -> List<Offer> {
-  var table = Table(text, ["offer"] + required_columns), drafts = Map<Text, Draft>()
+  var table = Table(text, offer_columns.required(), offer_columns.optional())
+  var drafts = Map<Text, Draft>()
 
   // A column of its own could be a term of the offer, and ignoring that would give a wrong chart.
   for column in table.reader.names {
-    if column != "" and column != "offer" and not layer_columns.has(column) {
+    if column != "" and Column.from_name(column) is none {
       fail Mistake { message: "the column '{column}' isn't a term that can be applied" }
     }
   }
@@ -238,7 +233,7 @@ pub fn read_offers(text: Str) -> List<Offer> {
   while table.next() {
     name = table.name("offer")
     edit draft = drafts.get_or_insert_by(names.key(name), () => Draft { name })
-    if layer_columns.all(column => table.cell(column).is_empty()) { continue }
+    if Column.all.all(column => column == :offer or table.cell(column.name).is_empty()) { continue }
 
     layer = table.layer()
     if draft.layers.any(other => names.key(other.name) == names.key(layer.name)) {
