@@ -69,14 +69,29 @@ fn Table.name(self, column: Str) -> Str {
   name
 }
 
-fn without_plus(amount: Str) -> Str { amount.trim_prefix("+") }
+// What's written before and after an amount's point, which needn't be digits. A plus sign is left
+// out, so that no check for thousands marks can be fooled by one.
+data Numeral { whole: Str, places: Str? }
 
-// Whether these digits could stand before a thousands mark.
-fn could_be_thousands(digits: Str) -> Bool {
-  digits.size <= 3 and digits.parse_digits(10) is some(number) and number > 0
+fn Numeral.new(cell: Str) -> Numeral {
+  (whole, places) = cell.trim_prefix("+").cut('.')
+  Numeral { whole, places }
+}
+
+// Whether the whole part could stand before a thousands mark.
+fn Numeral.could_be_thousands(self) -> Bool {
+  @whole.size <= 3 and @whole.parse_digits(10) is some(number) and number > 0
 }
 
 fn is_three_digits(text: Str) -> Bool { text.size == 3 and text.parse_digits(10) is not none }
+
+// Whether a cell looks like the digits after a thousands mark. Hardly anyone writes a zero as 000,
+// or a term of 50 as 050. Any other cell may be a code or a note, so it's taken as it's written.
+fn looks_like_group(cell: Str, column: Str) -> Bool {
+  if not holds_amounts(column) { return cell.cut('.').0 == "000" }
+  whole = Numeral(cell).whole
+  whole.starts_with("0") and is_three_digits(whole)
+}
 
 fn zero_ceiling_message(column: Str, cell: Str) -> Text {
   if column == "deductible_cap" {
@@ -87,17 +102,15 @@ fn zero_ceiling_message(column: Str, cell: Str) -> Text {
 }
 
 // A row that has a comma in an amount, and leaves off an empty last cell, has the right number of
-// cells. 12,500 could then be two real values, but hardly anyone writes a zero as 000, or a term
-// of 50 as 050.
-fn Table.refuse_split_thousands(self, column: Str) {
+// cells. So only the next cell can give it away, and 12,500 passes as two real values.
+fn Table.refuse_thousands_comma(self, column: Str, numeral: Numeral) {
+  if numeral.places is not none or not numeral.could_be_thousands() { return }
+
   at = @reader.names.find_where(name => name == column)
     else panic("the columns were checked when the table was opened")
   next = unicode.trim(@reader.row.get(at + 1) else return)
   next_column = @reader.names[at + 1]
-  is_term = holds_amounts(next_column)
-  group = (if is_term { without_plus(next) } else { next }).cut('.').0
-  is_padded_term = is_term and group.starts_with("0") and is_three_digits(group)
-  if group != "000" and not is_padded_term { return }
+  if not looks_like_group(next, next_column) { return }
 
   var message =
     "'{@cell(column)},{next}' looks like one amount in two columns. Write amounts without commas"
@@ -108,23 +121,25 @@ fn Table.refuse_split_thousands(self, column: Str) {
   fail @mistake(message)
 }
 
+// Much of the world marks thousands with a point.
+fn Table.refuse_thousands_point(self, column: Str, numeral: Numeral, amount: Amount) {
+  if numeral.places is some(group) and numeral.could_be_thousands() and is_three_digits(group) {
+    fail @mistake(
+      "the {column} '{@cell(column)}' could mean {numeral.whole}{group} or {amount.text()}, "
+        + "so write one of those"
+    )
+  }
+}
+
 fn Table.optional_amount(self, column: Str) -> Amount? {
   cell = @cell(column)
   if cell.is_empty() { return none }
-  if could_be_thousands(without_plus(cell)) { @refuse_split_thousands(column) }
 
+  numeral = Numeral(cell)
+  @refuse_thousands_comma(column, numeral)
   amount = read_amount(cell)
     else fail @mistake("the {column} '{cell}' isn't an amount such as 1250.50, from 0 to 10^15")
-
-  // Much of the world marks thousands with a point.
-  if without_plus(cell).cut('.') is (whole, some(group))
-      and could_be_thousands(whole)
-      and is_three_digits(group) {
-    fail @mistake(
-      "the {column} '{cell}' could mean {whole}{group} or {amount.text()}, so write one of those"
-    )
-  }
-
+  @refuse_thousands_point(column, numeral, amount)
   amount
 }
 
