@@ -1,4 +1,10 @@
+import unicode
+import ./cover { Ceiling, Layer, Offer }
+import ./input/offer_table { read_offers }
+import ./input/year_table { read_years }
+import ./money { Amount, Money }
 import ./samples { layer, year }
+import ./years { Year }
 
 const offers_header = "offer,layer,premium,deductible,limit,yearly_cap\n"
 

@@ -5,7 +5,9 @@ import system
 import ./chart/page
 import ./choice { Choice }
 import ./comparison { Comparison }
-import ./input
+import ./input/csv_table { Mistake }
+import ./input/offer_table { read_offers }
+import ./input/year_table { read_years }
 import ./ledger
 import ./years { first_skipped_number }
 
@@ -39,7 +41,7 @@ const bad_table: u8 = 1
 const cannot_start: u8 = 2
 const output_lost: u8 = 3
 
-fn read_table<T: Owned>(file: cli.File, parse: fn(Str) -> T fails input.Mistake) -> T {
+fn read_table<T: Owned>(file: cli.File, parse: fn(Str) -> T fails Mistake) -> T {
   text = io.read_text(file.path()) catch e {
     fail Failure { exit_code: cannot_start, message: e.unquoted() }
   }
@@ -75,8 +77,8 @@ fn refuse_rarities_beyond(year_count: Int, one_ins: [Int]) {
 
 fn run(options: Options) {
   if options.out is some(out) { refuse_to_overwrite_input(out, options) }
-  years = read_table(options.years, text => input.read_years(text))
-  offers = read_table(options.offers, text => input.read_offers(text))
+  years = read_table(options.years, text => read_years(text))
+  offers = read_table(options.offers, text => read_offers(text))
   if first_skipped_number(years) is some(number) {
     io.print_error(
       "whopays: warning: year {number} isn't listed, so it isn't counted. "
