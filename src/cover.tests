@@ -1,4 +1,4 @@
-import ./samples { layer, year }
+import ./samples { cents, layer, year }
 
 // Covers 10 to 100, and after a gap, 150 to 650.
 fn tower() -> Offer {
@@ -111,7 +111,8 @@ test "a yearly deductible doesn't count toward the deductible cap" {
 type Small = Int where 0 <= it <= 30
 type Positive = Small where it > 0
 
-data Terms {
+// A layer for the model below. It starts `gap` cents above the end of the one before.
+data LayerInCents {
   gap: Small,
   limit: Positive,
   cap: Positive?,
@@ -119,12 +120,10 @@ data Terms {
   yearly_deductible: Small,
 }
 
-fn cents(count: Int) -> Amount { Money.units(count) }
-
 // Hands out each loss one cent at a time, to the layer that covers that cent. If that layer has no
 // cap left, the cent goes on up to those that drop down.
 test "a year matches a model that goes cent by cent" (
-  stack: [Terms],
+  stack: [LayerInCents],
   deductible_cap: Positive?,
   losses: [u8],
 ) {
@@ -172,7 +171,13 @@ test "a year matches a model that goes cent by cent" (
 
 // Finds who pays a cent that has come to the layer at `owner`. `owed` is what remains of each
 // yearly deductible.
-fn hand_up(stack: [Terms], owner: Int, edit room: [Int], edit owed: [Int], edit shares: Shares) {
+fn hand_up(
+  stack: [LayerInCents],
+  owner: Int,
+  edit room: [Int],
+  edit owed: [Int],
+  edit shares: Shares,
+) {
   for at in owner..stack.size {
     if at > owner {
       if not stack[at].drops_down or room[at] == 0 { continue }

@@ -2,11 +2,9 @@ import unicode
 import ./cover { Ceiling, Layer, Offer }
 import ./input/offer_table { read_offers }
 import ./input/year_table { read_years }
-import ./money { Amount, Money }
-import ./samples { layer, year }
+import ./money { Amount }
+import ./samples { cents, header_with, layer, offers_header, year }
 import ./years { Year }
-
-const offers_header = "offer,layer,premium,deductible,limit,yearly_cap\n"
 
 fn years_mistake(text: Str) -> Text {
   _ = read_years(text) catch e { return e.message }
@@ -92,7 +90,7 @@ test "a misspelled or unknown term isn't ignored" {
 
 test "a value under a column with no name is refused" {
   advice = "which has no name. Write amounts without commas"
-  expect offers_mistake("A,P,10,000,100,1000,1500\n", offers_header.replace("\n", ",\n"))
+  expect offers_mistake("A,P,10,000,100,1000,1500\n", header_with(""))
     == "line 2: '1500' is in column 7, {advice}"
   expect years_mistake("year,loss,{each("", " ", "\"\"")}\n1,12,000\n")
     == "line 2: '000' is in column 3, {advice}"
@@ -102,15 +100,14 @@ test "a value under a column with no name is refused" {
 
 test "a column with no name and no values is passed over" {
   expect read_years(",year,loss,,\n,1,12, ,\n") == [year("1", [12])]
-  expect read_offers(offers_header.replace("\n", ",\n") + "A,P,1,2,3,4,\n")[0].layers
+  expect read_offers(header_with("") + "A,P,1,2,3,4,\n")[0].layers
     == [layer("P", 2, 3, yearly_cap: 4, premium: 1)]
 }
 
 test "thousands that a comma has pushed into a named column are refused" {
   advice = "looks like one amount in two columns. Write amounts without commas"
   expect offers_mistake("A,P,10,000,100,1000\n") == "line 2: '10,000' {advice}"
-  expect offers_mistake("A,P,10,000,100,1000,\n", offers_header.replace("\n", ",\n"))
-    == "line 2: '10,000' {advice}"
+  expect offers_mistake("A,P,10,000,100,1000,\n", header_with("")) == "line 2: '10,000' {advice}"
   expect years_mistake("year,loss,note\n1,120,000.50\n") == "line 2: '120,000.50' {advice}"
 }
 
@@ -153,8 +150,6 @@ fn table_of(rows: [List<Text>], turn: u8) -> Text {
 
   text
 }
-
-fn cents(count: Int) -> Amount { Money.units(count) }
 
 test "each loss is read into its own year, once and in order" (rows: [(Name, u32?)], turn: u8) {
   var cells: List<List<Text>> = [["year", "loss", "cause"]], expected = Map<Text, List<Amount>>()
@@ -489,8 +484,6 @@ test "a damaged table is read or refused, without a panic" (position: u16, new_b
   if new_byte is some(byte) { damaged[at] = byte } else { damaged.truncate(at) }
   _ = offers_mistake(damaged.utf8_lossy(), header: "")
 }
-
-fn header_with(column: Str) -> Text { offers_header.replace("\n", ",{column}\n") }
 
 test "a layer drops down just when it says yes, in capitals or not" {
   (cell, drops_down) =

@@ -3,6 +3,7 @@ import server/scenarios {
   CommandResult, check_all_or_nothing, read_file, run_command, start_command, write_file,
 }
 import ./chart/reading { panels_of }
+import ./samples { header_with, offers_header }
 
 const years_csv = "year,loss\nstorm,100\ncalm,\nstorm,700.01\n"
 
@@ -99,7 +100,6 @@ test "a table with a mistake is named, and the last output is left alone" with s
   })
 }
 
-const offers_header = "offer,layer,premium,deductible,limit,yearly_cap\n"
 const one_layer = "A,P,10,100,1000,\n"
 
 // Expects the same refusal of the chart and of the ledger, with nothing printed or saved.
@@ -409,7 +409,7 @@ test "a deductible cap above the lowest layer is refused" with scenarios {
     "year,loss\n1,200\n2,\n",
     "A,Excess,5,1000,5000,,300\nA,Primary,10,100,900,,\n",
     "offers: in the offer 'A', 'Excess' has a deductible_cap, which only the lowest layer, 'Primary', may have",
-    header: "offer,layer,premium,deductible,limit,yearly_cap,deductible_cap\n",
+    header: header_with("deductible_cap"),
   )
 }
 
@@ -418,7 +418,7 @@ test "an answer under drops_down that isn't yes or no is refused" with scenarios
     "year,loss\n1,200\n2,\n",
     "A,Primary,10,100,900,900,\nA,Excess,5,1000,5000,,maybe\n",
     "offers: line 3: 'maybe' under drops_down has to be yes or no",
-    header: "offer,layer,premium,deductible,limit,yearly_cap,drops_down\n",
+    header: header_with("drops_down"),
   )
 }
 
@@ -692,7 +692,7 @@ test "an offer isn't drawn without a term that can't be applied" with scenarios 
     three_years,
     "A,P,10,100,1000,,50\n",
     "offers: the column 'share' isn't a term that can be applied",
-    header: "offer,layer,premium,deductible,limit,yearly_cap,share\n",
+    header: header_with("share"),
   )
 }
 
@@ -711,7 +711,7 @@ test "a 000 under drops_down is refused under that name, and not as thousands" w
     three_years,
     "A,P,10,100,900,900,000\n",
     "offers: line 2: '000' under drops_down has to be yes or no",
-    header: "offer,layer,premium,deductible,limit,yearly_cap,drops_down\n",
+    header: header_with("drops_down"),
   )
 }
 

@@ -1,7 +1,9 @@
-// Short ways for tests to make years and layers.
+// Short ways for tests to make amounts, years, layers and tables.
 import ./cover { Ceiling, Layer }
-import ./money { Amount }
+import ./money { Amount, Money }
 import ./years { Year }
+
+pub fn cents(count: Int) -> Amount { Money.units(count) }
 
 pub fn year(name: Str, losses: [Amount]) -> Year {
   var made = Year.new(name)
@@ -18,3 +20,8 @@ pub fn layer(
 ) -> Layer {
   Layer { name, premium, deductible, limit, yearly_cap }
 }
+
+pub const offers_header = "offer,layer,premium,deductible,limit,yearly_cap\n"
+
+// The header of the offers, with one more column at its end.
+pub fn header_with(column: Str) -> Text { offers_header.replace("\n", ",{column}\n") }

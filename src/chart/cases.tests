@@ -44,10 +44,18 @@ pub fn Case.choosing(self, picks: [u16]) -> Case {
 // The amounts are small, so that ties, zeros and spent caps are common.
 pub type Small = Int where 0 <= it <= 40
 pub type Positive = Small where it > 0
-pub data Terms { premium: Small, gap: Small, limit: Positive, cap: Positive?, changing: Changing? }
+
+pub data LayerSketch {
+  premium: Small,
+  gap: Small,
+  limit: Positive,
+  cap: Positive?,
+  changing: Changing?,
+}
+
 pub data Changing { drops_down: Bool, yearly_deductible: Small, deductible_cap: Positive? }
 
-pub data Sketch { years: List<List<u8>>, offers: List<List<Terms>> }
+pub data Sketch { years: List<List<u8>>, offers: List<List<LayerSketch>> }
   where 1 <= years.size <= 60 and 1 <= offers.size <= 4
 
 fn dollars(count: Int) -> Amount { Money.units(100 * count) }

@@ -1,29 +1,27 @@
 import /src/cover { Layer, Offer }
-import /src/money { Money }
-import /src/samples { layer, year }
+import /src/money
+import /src/samples { cents, layer, year }
 
 // Reaches from a cent to trillions, while a year's total stays within what can be held.
 type Cents = Int where 0 <= it <= 1_000_000_000_000_000
 type Positive = Cents where it > 0
 
-data Terms { premium: Cents, deductible: Cents, limit: Positive?, cap: Positive? }
+data OneLayerOffer { premium: Cents, deductible: Cents, limit: Positive?, cap: Positive? }
 
-fn amount(cents: Cents) -> money.Amount { Money.units(cents) }
-
-fn offer_of(terms: Terms) -> Offer {
-  limit = terms.limit.map(cents => amount(cents))
-  cap = terms.cap.map(cents => amount(cents))
-  Offer("O", [layer("L", amount(terms.deductible), limit, cap, amount(terms.premium))])
+fn offer_of(terms: OneLayerOffer) -> Offer {
+  limit = terms.limit.map(count => cents(count))
+  cap = terms.cap.map(count => cents(count))
+  Offer("O", [layer("L", cents(terms.deductible), limit, cap, cents(terms.premium))])
 }
 
 test "any years and offers can be drawn" (
   first: Cents,
   more: [[Cents; 2]],
-  terms: Terms,
-  rivals: [Terms],
+  terms: OneLayerOffer,
+  rivals: [OneLayerOffer],
 ) {
   years =
-    [year("Y", [amount(first)])] + more.map(losses => year("Y", losses.map(cents => amount(cents))))
+    [year("Y", [cents(first)])] + more.map(losses => year("Y", losses.map(count => cents(count))))
   offers = [offer_of(terms)] + rivals.first_items(3).map(rival => offer_of(rival))
   chart = svg(Comparison(years, offers), "Title", "$")
   expect not chart.contains("NaN")

@@ -74,7 +74,8 @@ fn refuse_thousands_comma(table: Table, column: Str, numeral: Numeral) {
   (next_column, next) = table.cell_after(column) else return
   if not looks_like_group(next, next_column) { return }
 
-  var message = "'{table.cell(column)},{next}' looks like one amount in two columns. Write amounts without commas"
+  var message = "'{table.cell(column)},{next}' looks like one amount in two columns. "
+    + "Write amounts without commas"
   if holds_amounts(column) and holds_ceilings(next_column) and parse(next) == 0 {
     message.add(". If it's two amounts, {zero_ceiling_message(next_column, next)}")
   }
