@@ -41,6 +41,15 @@ pub fn Case.choosing(self, picks: [u16]) -> Case {
   Case { ..self, one_ins }
 }
 
+// The case with these of its offers, in this order, and each repeat under a name of its own.
+pub fn Case.with_offers(self, picks: [u8]) -> Case {
+  offers = List.filled_by(picks.size, at => {
+    Offer("O{at}", @offers[Int(picks[at]) % @offers.size].layers)
+  })
+
+  Case { ..self, offers }
+}
+
 // The amounts are small, so that ties, zeros and spent caps are common.
 pub type Small = Int where 0 <= it <= 40
 pub type Positive = Small where it > 0
@@ -119,6 +128,11 @@ pub fn market(year_count: Int, kind: Losses) -> Case {
 // Makes a test run on charts from one year to many, with both kinds of cost scale.
 pub fn any_market() -> Case { market(each(1, 2, 11, 50, 51, 2000), each(Losses.all)) }
 
+// Of 2,000 years, this many have the same loss, and the rest have none.
+pub fn cliff(bad_years: Int) -> List<Year> {
+  List.filled_by(2000, at => year("Y{at}", if at < bad_years { [1000] } else { [] }))
+}
+
 // The lead changes at every year, since the policy only pays off in those with two losses.
 pub fn seesaw(year_count: Int) -> Case {
   years = List.filled_by(year_count, at => {
@@ -145,6 +159,16 @@ pub fn contest(standings: [Standing]) -> Case {
   Case { years, offers: [Offer("None", []), Offer("Policy", [layer("Only", 0, 1, none, 2)])] }
 }
 
+// Offers that differ only in their premiums.
+pub fn quotes(premiums: [Amount]) -> Case {
+  Case {
+    years: [year("1", []), year("2", [200]), year("3", [900]), year("4", [5000])],
+    offers: List.filled_by(premiums.size, at => {
+      Offer("O{at}", [layer("P", 100, 1000, premium: premiums[at])])
+    }),
+  }
+}
+
 // Six offers on nearly the same terms, whose lines keep meeting and parting.
 pub fn close_quotes(seed: u64) -> Case {
   var rng = random.new(seed)
@@ -161,16 +185,26 @@ pub fn close_quotes(seed: u64) -> Case {
   Case { years, offers }
 }
 
-// Offers whose premiums differ by these many dollars, on years that each cost `rise` dollars more
-// than the last. The first offer has a limit, so it's dearer than the second in every other year.
-pub fn tying_pair(year_count: Int, rise: Int, differences: [Int]) -> Case {
+// Offers whose premiums differ from `premium` by these many dollars, on years that each cost `rise`
+// dollars more than the last. The first offer has a limit, so it's dearer than the second in the
+// years with odd numbers.
+pub fn tying_pair(
+  year_count: Int,
+  rise: Int,
+  differences: [Int],
+  premium: Int = 50_000,
+  deductible: Int = 1_000_000,
+  first_year: Int = 0,
+) -> Case {
   years = List.filled_by(year_count, at => {
-    year("Y{at}", [dollars(rise * at), dollars(2_000_000 + 50 * (at % 2))])
+    number = first_year + at
+    year("Y{at}", [dollars(rise * number), dollars(2 * deductible + 50 * (number % 2))])
   })
 
   offers = List.filled_by(differences.size, at => {
-    limit: Ceiling? = if at == 0 { 1_000_000 } else { none }
-    Offer("O{at}", [layer("Only", 1_000_000, limit, none, dollars(50_000 + differences[at]))])
+    limit: Ceiling? = if at == 0 { dollars(deductible) } else { none }
+    only = layer("Only", dollars(deductible), limit, none, dollars(premium + differences[at]))
+    Offer("O{at}", [only])
   })
 
   Case { years, offers }

@@ -4,8 +4,8 @@ import /src/money { Money, exact }
 import /src/samples { layer, year }
 import /src/years { Year }
 import ./cases {
-  Case, Losses, Standing, Sketch, any_market, close_quotes, contest, market, ring_band, seesaw,
-  tying_pair,
+  Case, Losses, Standing, Sketch, any_market, cliff, close_quotes, contest, market, quotes,
+  ring_band, seesaw, tying_pair,
 }
 import ./reading { Panel, Plot, Shape, amount_in, is_near, number_in, page_height, rounding }
 import ./screen { Screen, stride, walk }
@@ -135,8 +135,7 @@ test "the chosen costs are right for any small tables" (sketch: Sketch, picks: [
 test "a line stands at the chosen cost beside a cliff, where many years share a pixel" {
   // 1 in 2 is the 1,000th costliest year's own rarity, and 1 in 3 is just past the 667th's.
   bad_years = each(666, 667, 668, 999, 1000, 1001)
-  years = List.filled_by(2000, at => year("Y{at}", if at < bad_years { [1000] } else { [] }))
-  case = Case { years, offers: [Offer("None", [])], one_ins: [2, 3] }
+  case = Case { years: cliff(bad_years), offers: [Offer("None", [])], one_ins: [2, 3] }
   check_chosen_costs(case)
   check_costs(case)
 }
@@ -189,16 +188,6 @@ test "choosing rarities changes no other panel's words" {
 fn line_of(panel: Panel, offer: Offer) -> Shape {
   panel.shapes.first_where(shape => shape.get("stroke") == color_of(panel, offer))
     else panic("{offer.name} should have a line")
-}
-
-// Offers that differ only in their premiums.
-fn quotes(premiums: [money.Amount]) -> Case {
-  Case {
-    years: [year("1", []), year("2", [200]), year("3", [900]), year("4", [5000])],
-    offers: List.filled_by(premiums.size, at => {
-      Offer("O{at}", [layer("P", 100, 1000, premium: premiums[at])])
-    }),
-  }
 }
 
 test "offers with the same terms all have their colors in the plot" {
@@ -283,33 +272,25 @@ test "no line is hidden by the uprights, though they run along its steps" {
   check_no_line_is_hidden(quotes([72, 72, 60, 72, 72, 72]).choosing([0, 1, 2, 3]))
 }
 
-// The case with these of its offers, in this order, and each repeat under a name of its own.
-fn with_repeats(case: Case, picks: [u8]) -> Case {
-  offers = List.filled_by(picks.size, at => {
-    Offer("O{at}", case.offers[Int(picks[at]) % case.offers.size].layers)
-  })
-
-  Case { years: case.years, offers }
-}
-
 test "no line is hidden for any small tables, whichever offers are alike" (
   sketch: Sketch,
   picks: [u8; 6],
   count: OfferCount,
 ) {
-  case = with_repeats(sketch.case(), picks[..count])
+  case = sketch.case().with_offers(picks[..count])
   check_no_line_is_hidden(case)
   check_costs(case)
 }
 
 test "no line is hidden where the steps are many and small" {
-  case = with_repeats(market(each(1, 51, 2000), each(Losses.all)), [3, 1, 0, 2, 1, 2])
+  case = market(each(1, 51, 2000), each(Losses.all)).with_offers([3, 1, 0, 2, 1, 2])
   check_no_line_is_hidden(case)
   check_costs(case)
 }
 
 test "no line is hidden where it keeps the small steps at chosen rarities" {
-  case = with_repeats(market(2000, each(Losses.all)), [3, 1, 0, 2, 1, 2])
+  case = market(2000, each(Losses.all))
+    .with_offers([3, 1, 0, 2, 1, 2])
     .choosing([0, 1, 2, 3, 4, 5, 6, 7])
   check_no_line_is_hidden(case)
   check_costs(case)
@@ -331,16 +312,9 @@ test "no line is hidden on a short step of six that were side by side" {
 test "no line is hidden by a run of rings" { check_no_line_is_hidden(seesaw(300)) }
 
 test "the rings of two offers don't hide a third offer's line" {
-  years = List.filled_by(200, at => {
-    year("Y{at}", [Money.units(10_000 * (at + 1)), if at % 2 == 0 { 200_050 } else { 200_000 }])
-  })
-
-  offers = [
-    Offer("Dear", [layer("P", 100_000, none, premium: 916_000)]),
-    Offer("Limited", [layer("P", 100_000, 100_000, premium: 900_000)]),
-    Offer("Full", [layer("P", 100_000, none, premium: 900_000)]),
-  ]
-  case = Case { years, offers }
+  // The dearest offer goes first, so that its line is drawn under all the rest.
+  case = tying_pair(200, 100, [0, 0, 16_000], premium: 900_000, deductible: 100_000, first_year: 1)
+    .with_offers([2, 0, 1])
   check_no_line_is_hidden(case)
   check_costs(case)
   check_marks(case)
@@ -575,9 +549,8 @@ test "the marks are right where one offer pulls ahead after each tie" {
 test "the marks are right at a cliff, where many years share a pixel" {
   // Of 2,000 years, the first five of these ranks have rarities that can be written exactly.
   bad_years = each(1600, 1250, 1000, 800, 625, 999, 667, 12)
-  years = List.filled_by(2000, at => year("Y{at}", if at < bad_years { [1000] } else { [] }))
   offers = [Offer("None", []), Offer("Cover", [layer("All", 0, none, premium: 100)])]
-  check_marks(Case { years, offers })
+  check_marks(Case { years: cliff(bad_years), offers })
 }
 
 test "the markets have both kinds of scale, and crossovers both alone and in runs" {
