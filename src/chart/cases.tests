@@ -34,6 +34,13 @@ pub fn Case.cost_at(self, offer: Offer, one_in: Int) -> Int {
   costs[at]
 }
 
+// The knee that NOTES.md's rule gives the cost scale, if that should be compressed.
+pub fn Case.knee(self) -> F64? {
+  costs = @offers.map(offer => @costs(offer))
+  ordinary = try costs.map(ranked => ranked[ranked.size / 2]).filter(median => median > 0).min()
+  if costs.any(ranked => ranked[ranked.size - 1] > 8 * ordinary) { F64(ordinary) } else { none }
+}
+
 // The case with a rarity chosen for each pick, from those that its years support.
 pub fn Case.choosing(self, picks: [u16]) -> Case {
   var one_ins = picks.first_items(8).map(pick => 1 + Int(pick) % @years.size).sorted()

@@ -7,24 +7,11 @@ import ./cases {
   Case, Losses, Standing, Sketch, any_market, cliff, close_quotes, contest, market, quotes,
   ring_band, seesaw, tying_pair,
 }
-import ./reading { Panel, Plot, Shape, amount_in, is_near, number_in, page_height, rounding }
+import ./reading {
+  Panel, Plot, Shape, amount_in, gray_ground, is_near, is_on, number_in, page_height, rounding,
+  y_along,
+}
 import ./screen { Screen, stride, walk }
-
-// The knee that NOTES.md's rule gives the cost scale, if that should be compressed.
-fn knee_of(case: Case) -> F64? {
-  costs = case.offers.map(offer => case.costs(offer))
-  ordinary = try costs.map(ranked => ranked[ranked.size / 2]).filter(median => median > 0).min()
-  if costs.any(ranked => ranked[ranked.size - 1] > 8 * ordinary) { F64(ordinary) } else { none }
-}
-
-// The y of a line where it last passes x.
-fn y_along(line: [(F64, F64)], x: F64) -> F64 {
-  at = line.partition_point(point => point.0 <= x)
-  if at == 0 { return line[0].1 }
-  (from_x, from_y) = line[at - 1]
-  (to_x, to_y) = line.get(at) else return from_y
-  from_y + (to_y - from_y) * (x - from_x) / (to_x - from_x)
-}
 
 // Steps that are less than a pixel apart are drawn as one, so a step may be this far to one side.
 const merged_steps = 1.1
@@ -46,26 +33,9 @@ fn check_cost_line(line: [(F64, F64)], costs: [Int], plot: Plot) {
   }
 }
 
-// Whether the line passes through the point, allowing for the rounding of both.
-fn is_on(line: [(F64, F64)], point: (F64, F64)) -> Bool {
-  (x, y) = point
-  line[0].0 <= x <= line[line.size - 1].0
-    and y_along(line, x + rounding) - rounding <= y <= y_along(line, x - rounding) + rounding
-}
-
-// The first text that says this, at or after the position `from` among a panel's shapes.
-fn find_text(panel: Panel, text: Str, from: Int = 0) -> Int {
-  from + (panel.shapes[from..].find_where(shape => shape.text == text) else panic("no '{text}'"))
-}
-
-// The legend has a sample of an offer's line just before its name.
-fn color_of(panel: Panel, offer: Offer) -> Str {
-  panel.shapes[find_text(panel, offer.name) - 1].get("stroke")
-}
-
 fn check_costs(case: Case) {
   panel = case.panels()[0]
-  plot = panel.plot(knee_of(case))
+  plot = panel.plot(case.knee())
   expect plot.rarest == F64(case.years.size)
   expect panel.says("The scale is compressed") == (plot.knee is not none)
 
@@ -73,15 +43,15 @@ fn check_costs(case: Case) {
     costs = case.costs(offer)
     highest = costs[costs.size - 1]
 
-    named_at = find_text(panel, offer.name)
-    color = color_of(panel, offer)
+    named_at = panel.find_text(offer.name)
+    color = panel.color_of(offer.name)
     drawn = panel.shapes.filter(shape => shape.get("stroke") == color)
     [line, dot, .., _sample] = drawn else panic("{offer.name} should have a line and a dot")
     check_cost_line(line.points(), costs, plot)
     expect dot.number("cx") == plot.right and is_near(dot.number("cy"), plot.y_of(F64(highest)))
 
     // Whatever else has the color is a piece of the same line.
-    expect case.offers.count(other => color_of(panel, other) == color) == 1
+    expect case.offers.count(other => panel.color_of(other.name) == color) == 1
     corners = line.points()
     for piece in drawn[2..drawn.size - 1] {
       expect (piece.points() + walk(piece)).all(point => is_on(corners, point))
@@ -92,7 +62,7 @@ fn check_costs(case: Case) {
       ("Average cost", (2 * costs.sum() + costs.size) / (2 * costs.size)),
       ("Highest cost", highest),
     ] {
-      expect panel.figure_beside(panel.shapes[find_text(panel, label, named_at)]).units == cents
+      expect panel.figure_beside(panel.shapes[panel.find_text(label, named_at)]).units == cents
     }
   }
 }
@@ -105,12 +75,12 @@ test "the lines are right for any small tables" (sketch: Sketch) { check_costs(s
 
 fn check_chosen_costs(case: Case) {
   panel = case.panels()[0]
-  plot = panel.plot(knee_of(case))
+  plot = panel.plot(case.knee())
   labels = panel.all("text").filter(text => text.text.starts_with("Cost at"))
   expect labels.size == case.offers.size * case.one_ins.size
 
   for offer in case.offers {
-    highest_at = find_text(panel, "Highest cost", find_text(panel, offer.name))
+    highest_at = panel.find_text("Highest cost", panel.find_text(offer.name))
     for row, one_in in case.one_ins {
       // Each row is a figure and then its label.
       label = panel.shapes[highest_at + 2 * (row + 1)]
@@ -119,7 +89,10 @@ fn check_chosen_costs(case: Case) {
 
       cents = panel.figure_beside(label).units
       expect cents == case.cost_at(offer, one_in)
-      expect is_on(line_of(panel, offer).points(), (plot.x_of(F64(one_in)), plot.y_of(F64(cents))))
+      expect is_on(
+        panel.line_of(offer.name).points(),
+        (plot.x_of(F64(one_in)), plot.y_of(F64(cents))),
+      )
     }
   }
 }
@@ -142,7 +115,7 @@ test "a line stands at the chosen cost beside a cliff, where many years share a 
 
 fn check_uprights(case: Case) {
   panel = case.panels()[0]
-  plot = panel.plot(knee_of(case))
+  plot = panel.plot(case.knee())
   uprights = panel.uprights()
   labels = panel.all("text").filter(text => {
     text.text.starts_with("1 in ") and text.number("y") < plot.bottom
@@ -185,18 +158,13 @@ test "choosing rarities changes no other panel's words" {
   expect plain == chosen
 }
 
-fn line_of(panel: Panel, offer: Offer) -> Shape {
-  panel.shapes.first_where(shape => shape.get("stroke") == color_of(panel, offer))
-    else panic("{offer.name} should have a line")
-}
-
 test "offers with the same terms all have their colors in the plot" {
   case = quotes(each([200, 400, 600, 10, 800, 10], [10, 10, 10, 10, 10, 10]))
   panel = case.panels()[0]
   screen = Screen(panel.shapes)
   expect case.offers.filter_map(offer => {
-    color = color_of(panel, offer)
-    is_seen = walk(line_of(panel, offer)).any(((x, y)) => screen.shows(color, x, y))
+    color = panel.color_of(offer.name)
+    is_seen = walk(panel.line_of(offer.name)).any(((x, y)) => screen.shows(color, x, y))
     if is_seen { none } else { some(offer.name) }
   }) == []
 }
@@ -213,10 +181,10 @@ fn follow_lines(case: Case, looks: Int = 3) -> List<List<Place>> {
   panel = case.panels()[0]
   screen = Screen(panel.shapes)
   case.offers.map(offer => {
-    color = color_of(panel, offer)
-    line = line_of(panel, offer)
+    color = panel.color_of(offer.name)
+    line = panel.line_of(offer.name)
     others = Screen(
-      case.offers.filter(other => other.name != offer.name).map(other => line_of(panel, other))
+      case.offers.filter(other => other.name != offer.name).map(other => panel.line_of(other.name))
     )
 
     // Lines only go right and up, so a diagonal always crosses them.
@@ -341,7 +309,7 @@ test "lines that run side by side through a band of rings don't hide the rings" 
 
   panel = case.panels()[0]
   screen = Screen(panel.shapes)
-  rings = panel.all("circle").filter(circle => circle.get("r") == "4")
+  rings = panel.rings()
   expect rings.size > 90
   for ring in rings {
     expect List.filled_by(24, at => F64(15 * at).to_radians()).any(angle => {
@@ -378,10 +346,10 @@ test "two lines are both seen where they share only a few pixels of a step" {
   plot = panel.plot()
   screen = Screen(panel.shapes)
   for offer in case.offers {
-    expect walk(line_of(panel, offer)).any(((x, y)) => {
+    expect walk(panel.line_of(offer.name)).any(((x, y)) => {
       is_near(x, plot.x_of_year(1))
         and plot.y_of(10_000.0) <= y <= plot.y_of(F64(premium.units))
-        and screen.shows(color_of(panel, offer), x, y)
+        and screen.shows(panel.color_of(offer.name), x, y)
     })
   }
 }
@@ -479,22 +447,22 @@ fn check_quoted_costs(case: Case, panel: Panel, plot: Plot) {
     [.., cheaper, "becomes", "cheaper", "than", dearer, lower, "against", higher] =
       text.text.words().list() else panic("'{text.text}' should compare two offers")
     for (name, amount) in [(cheaper, lower), (dearer.trim_suffix(":"), higher.trim_suffix("."))] {
-      offer = case.offers.first_where(offer => offer.name == name) else panic("no '{name}'")
+      expect case.offers.any(offer => offer.name == name)
       y = plot.y_of(F64(amount_in(amount).units))
-      expect is_on(line_of(panel, offer).points(), (plot.x_of(one_in), y))
+      expect is_on(panel.line_of(name).points(), (plot.x_of(one_in), y))
     }
   }
 }
 
 fn check_marks(case: Case) {
   panel = case.panels()[0]
-  plot = panel.plot(knee_of(case))
+  plot = panel.plot(case.knee())
   check_quoted_costs(case, panel, plot)
   runs = runs_of(case, plot)
   expect panel.says("No offer overtakes another") == (runs.is_empty() and case.offers.size > 1)
 
   // Every ring is at a crossover, and every crossover has a ring, or is within a pixel of one.
-  rings = panel.all("circle").filter(circle => circle.get("r") == "4")
+  rings = panel.rings()
   for ring in rings {
     expect runs.any(run => run.any(crossing => is_ring_of(ring, crossing)))
   }
@@ -507,8 +475,8 @@ fn check_marks(case: Case) {
   // A number is drawn twice: in a flag above the plot, and before a sentence below it.
   var flags = List<(Shape, Text)>()
   for number in 1..=runs.size {
-    in_flag = find_text(panel, "{number}")
-    in_list = find_text(panel, "{number}", in_flag + 1)
+    in_flag = panel.find_text("{number}")
+    in_list = panel.find_text("{number}", in_flag + 1)
     flags.push((panel.shapes[in_flag - 1], panel.shapes[in_list + 1].text))
   }
 
@@ -554,7 +522,7 @@ test "the marks are right at a cliff, where many years share a pixel" {
 }
 
 test "the markets have both kinds of scale, and crossovers both alone and in runs" {
-  expect knee_of(market(2000, :steady)) is none and knee_of(market(2000, :wild)) is not none
+  expect market(2000, :steady).knee() is none and market(2000, :wild).knee() is not none
   case = market(2000, :steady)
   runs = runs_of(case, case.panels()[0].plot())
   expect runs.any(run => run.size == 1) and runs.any(run => run.size > 1)
@@ -575,7 +543,7 @@ fn payments(offer: Offer, year: Year) -> List<(Text, Int)> {
 // A layer's entry runs from its name to the next swatch.
 fn check_changing_terms(panel: Panel, offer: Offer, at: Int) {
   layer = offer.layers[at]
-  rest = panel.shapes[find_text(panel, layer.name)..]
+  rest = panel.shapes[panel.find_text(layer.name)..]
   entry = rest[..rest.find_where(shape => shape.tag == "rect") else panic("the client comes last")]
   words = entry.map(shape => shape.text).join(" ")
 
@@ -592,7 +560,7 @@ fn check_changing_terms(panel: Panel, offer: Offer, at: Int) {
 
 // Checks the legend's figures for the worst year, and returns each payer's color.
 fn check_legend(panel: Panel, offer: Offer, worst: Year) -> List<Text> {
-  expect panel.figure_beside(panel.shapes[find_text(panel, "Worst year ({worst.name})")])
+  expect panel.figure_beside(panel.shapes[panel.find_text("Worst year ({worst.name})")])
     == worst.total
 
   // A layer's terms follow its name, and may be wrapped.
@@ -609,7 +577,7 @@ fn check_legend(panel: Panel, offer: Offer, worst: Year) -> List<Text> {
 
   var colors = List<Text>()
   for (name, cents) in payments(offer, worst) {
-    label = panel.shapes[find_text(panel, name)]
+    label = panel.shapes[panel.find_text(name)]
     expect panel.figure_beside(label).units == cents
     [swatch] = panel.all("rect").filter(rect => {
       0.0 < label.number("x") - rect.number("x") < 25.0
@@ -638,7 +606,6 @@ fn check_stack(bands: [Shape], colors: [Text], heights: [F64], bottom: F64) {
   expect drawn == bands.size
 }
 
-const gray_ground = "#f3f4f6"
 const hairline = 0.6
 const strip_gap = 12.0
 const strip_height = 36.0
@@ -722,7 +689,7 @@ test "each plot ends at the number of years, and is gray from the tenth worst" {
   expect case.svg().contains(">From {year_count.with_commas()} possible year")
   expect case.svg().contains("nothing rarer than 1 in {year_count.with_commas()}.")
   for at, panel in case.panels() {
-    plot = panel.plot(if at == 0 { knee_of(case) } else { none })
+    plot = panel.plot(if at == 0 { case.knee() } else { none })
     expect plot.rarest == F64(year_count)
 
     [gray] = panel.shapes.filter(shape => shape.get("fill") == gray_ground)

@@ -31,6 +31,22 @@ pub fn Shape.levels(self) -> List<F64> {
   }
 }
 
+// The y of a line where it last passes x.
+pub fn y_along(line: [(F64, F64)], x: F64) -> F64 {
+  at = line.partition_point(point => point.0 <= x)
+  if at == 0 { return line[0].1 }
+  (from_x, from_y) = line[at - 1]
+  (to_x, to_y) = line.get(at) else return from_y
+  from_y + (to_y - from_y) * (x - from_x) / (to_x - from_x)
+}
+
+// Whether the line passes through the point, allowing for the rounding of both.
+pub fn is_on(line: [(F64, F64)], point: (F64, F64)) -> Bool {
+  (x, y) = point
+  line[0].0 <= x <= line[line.size - 1].0
+    and y_along(line, x + rounding) - rounding <= y <= y_along(line, x - rounding) + rounding
+}
+
 pub fn number_in(text: Str) -> F64 {
   text.replace(",", "").to_float() else panic("'{text}' isn't a number")
 }
@@ -85,6 +101,26 @@ pub fn Panel.all(self, tag: Str) -> List<Shape> { @shapes.filter(shape => shape.
 
 pub fn Panel.says(self, words: Str) -> Bool { @shapes.any(shape => shape.text.contains(words)) }
 
+// The position among the shapes of the first text that says this, at or after `from`.
+pub fn Panel.find_text(self, text: Str, from: Int = 0) -> Int {
+  from + (@shapes[from..].find_where(shape => shape.text == text) else panic("no '{text}'"))
+}
+
+// The legend has a sample of an offer's line just before its name.
+pub fn Panel.color_of(self, offer: Str) -> Str { @shapes[@find_text(offer) - 1].get("stroke") }
+
+pub fn Panel.line_of(self, offer: Str) -> Shape {
+  color = @color_of(offer)
+  @shapes.first_where(shape => shape.get("stroke") == color)
+    else panic("{offer} should have a line")
+}
+
+// The rings at the crossovers.
+pub fn Panel.rings(self) -> List<Shape> { @all("circle").filter(circle => circle.get("r") == "4") }
+
+// The color behind the years that are too few to rely on.
+pub const gray_ground = "#f3f4f6"
+
 // The lines at the chosen rarities.
 pub fn Panel.uprights(self) -> List<Shape> {
   @shapes.filter(shape => shape.get("stroke") == "#9aa5b1")
@@ -133,10 +169,10 @@ pub fn Plot.y_of(self, cents: F64) -> F64 {
 // agree. The labels don't give a compressed scale's knee, so the caller does.
 pub fn Panel.plot(self, knee: F64? = none) -> Plot {
   grid = @shapes.filter(shape => shape.get("stroke") == "#e1e5ea").map(line => line.points())
-  levels = grid.filter(line => line[0].1 == line[1].1)
-  uprights = grid.filter(line => line[0].0 == line[1].0)
-  (left, bottom) = levels[0][0]
-  (right, top) = levels[levels.size - 1][1]
+  money_lines = grid.filter(line => line[0].1 == line[1].1)
+  rarity_lines = grid.filter(line => line[0].0 == line[1].0)
+  (left, bottom) = money_lines[0][0]
+  (right, top) = money_lines[money_lines.size - 1][1]
 
   amounts = @all("text").filter(label => label.text.starts_with("$") and label.number("x") < left)
   rarities = @all("text").filter(label => label.number("y") > bottom).filter_map(label => {
@@ -147,14 +183,14 @@ pub fn Panel.plot(self, knee: F64? = none) -> Plot {
   highest = cents_in(amounts[amounts.size - 1].text)
   plot = Plot { left, right, top, bottom, highest, rarest: rarities[rarities.size - 1].0, knee }
 
-  expect amounts.size == levels.size and rarities.size == uprights.size
+  expect amounts.size == money_lines.size and rarities.size == rarity_lines.size
   for at, label in amounts {
     y = plot.y_of(cents_in(label.text))
-    expect is_near(levels[at][0].1, y) and is_near(label.number("y") - 4.0, y)
+    expect is_near(money_lines[at][0].1, y) and is_near(label.number("y") - 4.0, y)
   }
 
   for at, (one_in, x) in rarities {
-    expect one_in <= plot.rarest and is_near(x, plot.x_of(one_in)) and uprights[at][0].0 == x
+    expect one_in <= plot.rarest and is_near(x, plot.x_of(one_in)) and rarity_lines[at][0].0 == x
   }
 
   plot
