@@ -121,7 +121,7 @@ The proofs start after the tables have been read, and stop at the figures. They 
 **Only tested:**
 - **The exact shares where a layer drops down.** The rules above on limits and shortfalls are proved for one loss at a time. It's only tested that the year's figures are the sum of those losses' shares, taken in order, and that the lowest layer with room takes a shortfall first. Generated offers with all three terms are compared with a model that goes cent by cent.
 - **Reading the tables,** and refusing their other mistakes, which include rows of totals, columns of weights, years that mix simulations, a limit or a cap of zero, and anything but yes or no under `drops_down`. Generated tables are read back with their rows and columns in different orders, and their names spelled in different ways.
-- **The picture.** src/chart/picture.tests reads the finished SVG by its own labels and legends, for generated tables and for samples of up to 2,000 years. It measures every cost line, ring, flag and shaded band against the proved shares, to a hundredth of a pixel, except that a step or a ring may be merged with one about a pixel to its side. With no such allowance, it finds both lines at the costs that a sentence gives "At" a rarity. It also checks the legends, the sentences and what the footnote says of dropping down. Latin, Greek and Cyrillic names are tested to fit the page in Arial's widths. Other scripts and typefaces aren't.
+- **The picture.** The tests in src/chart/picture/ read the finished SVG by its own labels and legends, for generated tables and for samples of up to 2,000 years. They measure every cost line, ring, flag and shaded band against the proved shares, to a hundredth of a pixel, except that a step or a ring may be merged with one about a pixel to its side. With no such allowance, they find both lines at the costs that a sentence gives "At" a rarity. They also check the legends, the sentences and what the footnote says of dropping down. Latin, Greek and Cyrillic names are tested to fit the page in Arial's widths. Other scripts and typefaces aren't.
 - **That no line is hidden.** For up to six generated offers that are alike or close, the tests work out which color ends up on top. They find each offer's in every shared stretch with 3 pixels for each offer, and at least every 40 pixels along its whole line. For offers that run through a band of rings, they check the 40 pixels.
 - **`--at`,** apart from working out a cost: reading the list, refusing a wrong one, and putting each cost in the right row. The picture's tests find each line at its legend's cost where an upright crosses it, with no allowance for merged steps, and find that nothing touches an upright's label. A script compares the table and the legends with a separate model's, for up to 250,000 years.
 - **The ledger.** A script compares every figure in the built program's ledger with a separate model's, for up to 10,000 years. It checks the chart's sentences and worst bars for up to 250,000.

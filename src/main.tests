@@ -2,7 +2,7 @@
 import server/scenarios {
   CommandResult, check_all_or_nothing, read_file, run_command, start_command, write_file,
 }
-import ./chart/reading { panels_of }
+import ./chart/picture/reading { panels_of }
 import ./samples { header_with, offers_header }
 
 const years_csv = "year,loss\nstorm,100\ncalm,\nstorm,700.01\n"

@@ -2,9 +2,9 @@
 import /src/cover { Offer }
 import /src/samples { layer, year }
 import /src/comparison { Comparison }
-import ./canvas { Area, Font }
+import ../canvas { Area, Font }
 import ./cases { Case, Sketch, market }
-import ./page
+import ../page
 import ./reading { Shape, panels_of }
 
 // Each line has a width in thousandths of an em, a space, and the characters that are that wide.

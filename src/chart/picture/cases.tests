@@ -6,7 +6,7 @@ import /src/cover { Ceiling, Layer, Offer }
 import /src/money { Amount, Money }
 import /src/samples { layer, year }
 import /src/years { Year }
-import ./page
+import ../page
 import ./reading { Panel, panels_of }
 
 pub data Case { years: List<Year>, offers: List<Offer>, one_ins: List<Int> = [] }
