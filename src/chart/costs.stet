@@ -5,8 +5,9 @@ import /src/rarity { Rarity, position_at }
 import ./axes {
   MoneyAxis, legend_left, page_left, page_right, plot_area, plot_left, plot_right, x_of,
 }
-import ./canvas { Area, Canvas, Pen, Point, ink }
+import ./canvas { Area, Canvas, Pen, Point }
 import ./marks { Marks }
+import ./rings { Rings }
 import ./turns { take_turns }
 import ./uprights { Uprights }
 
@@ -90,21 +91,16 @@ pub fn draw(
   chosen = one_ins.map(one_in => position_at(one_in, year_count))
   quoted = Set.of(chosen + marks.quoted_positions(year_count))
   lines = comparison.outcomes.map(outcome => staircase(outcome.costs, plot, scale, quoted))
-  dots = lines.map(points => points[points.size - 1])
+  rings = Rings(marks.crossings(comparison, plot, scale), lines, line_width)
   for at, points in lines {
     canvas.line(points, pen_of(at))
-    canvas.circle(dots[at], 3.5, pen_of(at).color, pen_of(at))
+    rings.draw_dot(edit canvas, at, pen_of(at))
   }
 
-  rings = marks.rings(comparison, plot, scale)
-  for ring in rings {
-    canvas.circle(ring, 4.0, "white", Pen { color: ink, width: 1.5 })
-  }
+  rings.draw(edit canvas)
 
   // These come last, since the dots and the rings can cover a line too.
-  for turn in take_turns(lines, line_width, rings + dots) {
-    canvas.line(turn.points, pen_of(turn.line))
-  }
+  for turn in take_turns(lines, line_width, rings) { canvas.line(turn.points, pen_of(turn.line)) }
 
   legend_end = draw_legend(edit canvas, plot.top - 6.0, comparison.outcomes, currency, one_ins)
   marks.explain(edit canvas, max(axis_end, legend_end) + 12.0, comparison, currency)

@@ -80,21 +80,14 @@ pub fn Marks.draw_flags(
   for at, flag in @flags { draw_number(edit canvas, flag.center(plot), at + 1) }
 }
 
-// The center of the ring for each crossover. Those of a group that are under a pixel apart share
-// one.
-pub fn Marks.rings(self, comparison: Comparison, plot: Area, scale: MoneyAxis) -> List<Point> {
-  var rings = List<Point>()
-  for flag in @flags {
-    var last_x = F64.min_value()
-    for crossover in flag.crossovers {
-      ring = place_of(crossover, comparison, plot, scale)
-      if ring.x - last_x < 1.0 { continue }
-      rings.push(ring)
-      last_x = ring.x
-    }
-  }
-
-  rings
+// Where the lines meet at each crossover, in a group for each flag.
+pub fn Marks.crossings(
+  self,
+  comparison: Comparison,
+  plot: Area,
+  scale: MoneyAxis,
+) -> List<List<Point>> {
+  @flags.map(flag => flag.crossovers.map(crossover => place_of(crossover, comparison, plot, scale)))
 }
 
 fn Flag.center(self, plot: Area) -> Point {

@@ -2,6 +2,7 @@
 // has to move. Making the lower lines wider wouldn't do, since a line can be covered from both
 // sides. A line also takes turns with rings that would hide it for long.
 import ./canvas { Point }
+import ./rings { Rings }
 
 // A short piece of one of the lines, to be drawn again over the rest.
 pub data Turn { line: Int, points: List<Point> }
@@ -92,22 +93,13 @@ type Sight = seen | under_line | under_ring
 // This is the longest that one of six lines waits for its turn.
 const most_steps_unseen = 5 * most_steps_in_turn
 
-// A ring covers some of a line that's nearer than this to its center. Rings and dots are under 5
-// pixels in outer radius, and half a line's width comes on top.
-const ring_reach = 6.3
-
-fn is_under(ring: Point, point: Point) -> Bool {
-  (ring.x - point.x).powi(2) + (ring.y - point.y).powi(2) < ring_reach.powi(2)
-}
-
 // The pieces of a line to draw over the rings, wherever it would be unseen for too long. `shared`
 // has its sight in each step where it touches other lines.
-fn pieces_over_rings(line: [Point], shared: Map<Int, Sight>, rings: [Point]) -> List<List<Point>> {
+fn pieces_over_rings(line: [Point], shared: Map<Int, Sight>, rings: Rings) -> List<List<Point>> {
   var steps = List<(Int, Sight)>()
   for step in step_at(line[0])..=step_at(line[line.size - 1]) {
     middle = middle_of(line, step) else continue
-    sight: Sight = shared.get(step)
-      else if rings.any(ring => is_under(ring, middle)) { :under_ring } else { :seen }
+    sight: Sight = shared.get(step) else if rings.cover(middle) { :under_ring } else { :seen }
     steps.push((step, sight))
   }
 
@@ -127,8 +119,7 @@ fn pieces_over_rings(line: [Point], shared: Map<Int, Sight>, rings: [Point]) -> 
 
 // Shares out each stretch among its lines, which are all this wide. A short stretch has shorter
 // turns. It may still be too short for them all, so the line that has waited longest goes next.
-// `rings` has the center of each ring, or dot of that size, that is drawn over the lines.
-pub fn take_turns(lines: [List<Point>], width: F64, rings: [Point]) -> List<Turn> {
+pub fn take_turns(lines: [List<Point>], width: F64, rings: Rings) -> List<Turn> {
   var turns = List<Turn>(), last_turns = List.filled(lines.size, Int.min_value())
   var sights = List.filled(lines.size, Map<Int, Sight>())
   for stretch in shared_stretches(lines, width) {
