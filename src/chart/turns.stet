@@ -87,8 +87,42 @@ fn shared_stretches(lines: [List<Point>], width: F64) -> List<Stretch> {
   stretches
 }
 
+// From one step up to another, this line is on top of the others in its stretch.
+data Slot { line: Int, from: Int, to: Int, stretch: read Stretch }
+
+// Shares out each stretch among its lines. A short stretch has shorter turns. It may still be too
+// short for them all, so the line that has waited longest goes next.
+fn share_out(stretches: [Stretch], line_count: Int) -> List<Slot> {
+  var slots = List<Slot>(), last_turns = List.filled(line_count, Int.min_value())
+  for stretch in stretches {
+    steps = stretch.to - stretch.from
+    count = max(steps.ceil_div(most_steps_in_turn), min(steps, stretch.lines.size))
+    for at in 0..count {
+      (from, to) = (stretch.from + steps * at / count, stretch.from + steps * (at + 1) / count)
+      line = stretch.lines.min_by(line => last_turns[line]) else panic("a stretch has lines")
+      last_turns[line] = from
+      slots.push(Slot { line, from, to, stretch })
+    }
+  }
+
+  slots
+}
+
 // What has become of a line in one step.
 type Sight = seen | under_line | under_ring
+
+// Each line's sight in the steps where it touches other lines.
+fn shared_sights(slots: [Slot], line_count: Int) -> List<Map<Int, Sight>> {
+  var sights = List.filled(line_count, Map<Int, Sight>())
+  for slot in slots {
+    for step in slot.from..slot.to {
+      for other in slot.stretch.lines { sights[other][step] = :under_line }
+      sights[slot.line][step] = :seen
+    }
+  }
+
+  sights
+}
 
 // This is the longest that one of six lines waits for its turn.
 const most_steps_unseen = 5 * most_steps_in_turn
@@ -117,33 +151,25 @@ fn pieces_over_rings(line: [Point], shared: Map<Int, Sight>, rings: Rings) -> Li
   pieces
 }
 
-// Shares out each stretch among its lines, which are all this wide. A short stretch has shorter
-// turns. It may still be too short for them all, so the line that has waited longest goes next.
-pub fn take_turns(lines: [List<Point>], width: F64, rings: Rings) -> List<Turn> {
-  var turns = List<Turn>(), last_turns = List.filled(lines.size, Int.min_value())
-  var sights = List.filled(lines.size, Map<Int, Sight>())
-  for stretch in shared_stretches(lines, width) {
-    steps = stretch.to - stretch.from
-    count = max(steps.ceil_div(most_steps_in_turn), min(steps, stretch.lines.size))
-    for at in 0..count {
-      (from, to) = (stretch.from + steps * at / count, stretch.from + steps * (at + 1) / count)
-      line = stretch.lines.min_by(line => last_turns[line]) else panic("a stretch has lines")
-      last_turns[line] = from
-      turns.push(Turn { line, points: piece_of(lines[line], from, to) })
-      for step in from..to {
-        for other in stretch.lines { sights[other][step] = :under_line }
-        sights[line][step] = :seen
-      }
+fn turns_over_rings(lines: [List<Point>], slots: [Slot], rings: Rings) -> List<Turn> {
+  var turns = List<Turn>()
+  for line, shared in shared_sights(slots, lines.size) {
+    for points in pieces_over_rings(lines[line], shared, rings) {
+      turns.push(Turn { line, points })
     }
   }
+
+  turns
+}
+
+// The turns of lines that are all this wide, in the order in which to draw them.
+pub fn take_turns(lines: [List<Point>], width: F64, rings: Rings) -> List<Turn> {
+  stretches = shared_stretches(lines, width)
+  slots = share_out(stretches, lines.size)
+  over_lines = slots.map(slot => {
+    Turn { line: slot.line, points: piece_of(lines[slot.line], slot.from, slot.to) }
+  })
 
   // Turns over the rings go first, so that they can't cut into a short turn at a corner.
-  var over_rings = List<Turn>()
-  for line, points in lines {
-    for piece in pieces_over_rings(points, sights[line], rings) {
-      over_rings.push(Turn { line, points: piece })
-    }
-  }
-
-  over_rings + turns
+  turns_over_rings(lines, slots, rings) + over_lines
 }
