@@ -80,8 +80,8 @@ pub fn draw_rarity_grid(edit canvas: Canvas, area: Area, year_count: Int) {
   }
 }
 
-// Labels the rarity axis below `top`, and returns where the labels end.
-pub fn draw_rarity_labels(edit canvas: Canvas, top: F64, year_count: Int, meaning: Str) -> F64 {
+// Draws the rarity axis along `top`, with its ticks and labels below, and returns where those end.
+pub fn draw_rarity_axis(edit canvas: Canvas, top: F64, year_count: Int, meaning: Str) -> F64 {
   canvas.across(plot_left, plot_right, top, Pen { color: muted_ink })
   for tick in rarity_ticks(year_count) {
     x = x_of_one_in(F64(tick), year_count)

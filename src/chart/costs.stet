@@ -41,12 +41,7 @@ fn choose_scale(outcomes: [Outcome]) -> MoneyAxis {
 // between. Costs only rise, so steps that are less than a pixel apart can be drawn as one. But
 // those on both sides of each `quoted` position are kept, so that the line stands at any cost that
 // a legend or a sentence gives.
-fn staircase(
-  costs: [Money],
-  plot: Area,
-  scale: MoneyAxis,
-  quoted: Set<Int> = Set(),
-) -> List<Point> {
+fn staircase(costs: [Money], plot: Area, scale: MoneyAxis, quoted: Set<Int>) -> List<Point> {
   var points: List<Point> = [Point { x: plot_left, y: scale.y_of(costs[0], plot) }]
   for at in 1..costs.size {
     x = x_of(Rarity.at(at, costs.size))
@@ -60,6 +55,31 @@ fn staircase(
   points
 }
 
+// Where everything goes in and above the plot. `lines` has the corners of each offer's line.
+data Layout {
+  plot: Area,
+  scale: MoneyAxis,
+  uprights_top: F64,
+  uprights: Uprights,
+  marks: Marks,
+  lines: List<List<Point>>,
+  rings: Rings,
+}
+
+// Below `top` come the uprights' labels, then the flags, and then the plot.
+fn Layout.new(top: F64, comparison: Comparison, scale: MoneyAxis, one_ins: [Int]) -> Layout {
+  year_count = comparison.years.size
+  uprights = Uprights(one_ins, year_count)
+  marks = Marks(comparison.crossovers(), year_count)
+  plot = plot_area(top + 16.0 + uprights.height() + marks.height(), 300.0)
+
+  chosen = one_ins.map(one_in => position_at(one_in, year_count))
+  quoted = Set.of(chosen + marks.quoted_positions(year_count))
+  lines = comparison.outcomes.map(outcome => staircase(outcome.costs, plot, scale, quoted))
+  rings = Rings(marks.crossings(comparison, plot, scale), lines, line_width)
+  Layout { plot, scale, uprights_top: top + 8.0, uprights, marks, lines, rings }
+}
+
 // Draws the panel below `top`, and returns where it ends.
 pub fn draw(
   edit canvas: Canvas,
@@ -68,42 +88,51 @@ pub fn draw(
   currency: Str,
   one_ins: [Int],
 ) -> F64 {
-  year_count = comparison.years.size
   scale = choose_scale(comparison.outcomes)
   var note = "Premiums plus the losses that the client keeps. Each offer's years are ranked by this cost, and lower is better."
   if scale.is_compressed() { note.add(" The scale is compressed toward the top.") }
   note_end = canvas.heading(page_left, page_right, top, "What a year costs the client", note)
+  layout = Layout(note_end, comparison, scale, one_ins)
 
-  marks = Marks(comparison.crossovers(), year_count)
-  uprights = Uprights(one_ins, year_count)
-  plot = plot_area(note_end + 16.0 + uprights.height() + marks.height(), 300.0)
-  axes.draw_rarity_grid(edit canvas, plot, year_count)
-  scale.draw(edit canvas, plot, currency)
-  uprights.draw(edit canvas, note_end + 8.0, plot.bottom)
-  marks.draw_flags(edit canvas, comparison, plot, scale)
-  axis_end = axes.draw_rarity_labels(
+  // What's drawn later covers what's drawn earlier, so this order is what keeps each line visible.
+  // Anything new in the plot belongs in the background, unless the lines take turns with it.
+  axis_end = layout.draw_background(edit canvas, comparison, currency)
+  layout.draw_lines(edit canvas)
+  layout.rings.draw(edit canvas)
+  layout.draw_turns(edit canvas)
+
+  legend_end =
+    draw_legend(edit canvas, layout.plot.top - 6.0, comparison.outcomes, currency, one_ins)
+  layout.marks.explain(edit canvas, max(axis_end, legend_end) + 12.0, comparison, currency)
+}
+
+// Draws all that a line may run along, as one at $0 does the axis, or a step does an upright or a
+// flag's stem. Returns where the axis's labels end.
+fn Layout.draw_background(self, edit canvas: Canvas, comparison: Comparison, currency: Str) -> F64 {
+  year_count = comparison.years.size
+  axes.draw_rarity_grid(edit canvas, @plot, year_count)
+  @scale.draw(edit canvas, @plot, currency)
+  @uprights.draw(edit canvas, @uprights_top, @plot.bottom)
+  @marks.draw_flags(edit canvas, comparison, @plot, @scale)
+  axes.draw_rarity_axis(
     edit canvas,
-    plot.bottom,
+    @plot.bottom,
     year_count,
     "How often a year costs this much or more",
   )
+}
 
-  chosen = one_ins.map(one_in => position_at(one_in, year_count))
-  quoted = Set.of(chosen + marks.quoted_positions(year_count))
-  lines = comparison.outcomes.map(outcome => staircase(outcome.costs, plot, scale, quoted))
-  rings = Rings(marks.crossings(comparison, plot, scale), lines, line_width)
-  for at, points in lines {
+// Draws each line whole, with the dot at its end.
+fn Layout.draw_lines(self, edit canvas: Canvas) {
+  for at, points in @lines {
     canvas.line(points, pen_of(at))
-    rings.draw_dot(edit canvas, at, pen_of(at))
+    @rings.draw_dot(edit canvas, at, pen_of(at))
   }
+}
 
-  rings.draw(edit canvas)
-
-  // These come last, since the dots and the rings can cover a line too.
-  for turn in take_turns(lines, line_width, rings) { canvas.line(turn.points, pen_of(turn.line)) }
-
-  legend_end = draw_legend(edit canvas, plot.top - 6.0, comparison.outcomes, currency, one_ins)
-  marks.explain(edit canvas, max(axis_end, legend_end) + 12.0, comparison, currency)
+// Draws pieces of the lines again, where other lines, dots or rings have covered them.
+fn Layout.draw_turns(self, edit canvas: Canvas) {
+  for turn in take_turns(@lines, line_width, @rings) { canvas.line(turn.points, pen_of(turn.line)) }
 }
 
 fn draw_legend(

@@ -9,7 +9,7 @@ import ./payers
 const panel_gap = 28.0
 
 // `one_ins` has the T of each 1 in T that the user chose, from ordinary to rare.
-pub fn svg(comparison: Comparison, title: Str, currency: Str, one_ins: [Int] = []) -> Text {
+pub fn svg(comparison: Comparison, title: Str, currency: Str, one_ins: [Int]) -> Text {
   var canvas = Canvas()
   var y = canvas.paragraph(page_left, page_right, 24.0, title, :title)
   y = canvas.paragraph(page_left, page_right, y, introduction(comparison.years.size), :body)

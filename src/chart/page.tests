@@ -23,7 +23,7 @@ test "any years and offers can be drawn" (
   years =
     [year("Y", [cents(first)])] + more.map(losses => year("Y", losses.map(count => cents(count))))
   offers = [offer_of(terms)] + rivals.first_items(3).map(rival => offer_of(rival))
-  chart = svg(Comparison(years, offers), "Title", "$")
+  chart = svg(Comparison(years, offers), "Title", "$", [])
   expect not chart.contains("NaN")
     and not chart.lower_ascii().contains("inf")
     and not chart.contains(`="-`)
@@ -32,8 +32,12 @@ test "any years and offers can be drawn" (
 test "the largest amounts can be drawn" {
   most: money.Amount = 1_000_000_000_000_000
   offers = [Offer("Dear", [layer("L", most, most, most, most)]), Offer("None", [])]
-  chart =
-    svg(Comparison([year("a", [0.01]), year("b", [0.02]), year("c", [most])], offers), "Title", "$")
+  chart = svg(
+    Comparison([year("a", [0.01]), year("b", [0.02]), year("c", [most])], offers),
+    "Title",
+    "$",
+    [],
+  )
   expect chart.contains(">$2,000,000,000,000,000</text>")
 }
 

@@ -138,7 +138,7 @@ pub fn draw(edit canvas: Canvas, top: F64, outcome: Outcome, years: [Year], curr
     )
   }
 
-  axis_end = axes.draw_rarity_labels(
+  axis_end = axes.draw_rarity_axis(
     edit canvas,
     strip.bottom,
     years.size,

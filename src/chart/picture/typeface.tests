@@ -60,7 +60,8 @@ test "whatever the names, no text leaves the page or runs into the next on its l
   word = picks.first_items(8).map(pick => "{alphabet[Int(pick) % alphabet.size]}").join("")
   name = "{word} ".repeat(repeats)
   offers = [Offer(name, []), Offer(name, [layer(name, 10, none, premium: 50_000)])]
-  chart = page.svg(Comparison([year("a", []), year(name, [1_234_567.89])], offers), "Title", "CHF ")
+  chart =
+    page.svg(Comparison([year("a", []), year(name, [1_234_567.89])], offers), "Title", "CHF ", [])
 
   texts = panels_of(chart).flat_map(panel => panel.all("text"))
   for at, text in texts {
