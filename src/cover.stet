@@ -1,5 +1,5 @@
 // Offers of insurance, and how they divide a loss between the client and the insurers.
-import ./money { Amount, Money }
+import ./money { Amount, Money, most_cents }
 import ./years { Year }
 
 // The most that a layer or the client pays, of one loss or in one year.
@@ -78,7 +78,7 @@ pub fn Offer.new(name: Str, layers: [Layer]) -> Offer {
   claim succeeds
     == (are_apart(layers)
       and only_lowest_caps_deductible(layers)
-      and layers.sum(layer => layer.premium.units) <= 100_000_000_000_000_000)
+      and layers.sum(layer => layer.premium.units) <= most_cents)
 
   stacked = layers.sorted_by(layer => layer.deductible)
   for at in 1..stacked.size {
@@ -237,7 +237,7 @@ spec fn kept_of_gaps(shares: Shares, borne: [Borne]) -> Int {
 
 // Divides one loss, and adds it to the year's shares so far and to what the client has borne at
 // each layer.
-fn Offer.add_loss(self, loss: Amount, edit shares: Shares, edit borne: [Borne]) {
+fn Offer.split_loss(self, loss: Amount, edit shares: Shares, edit borne: [Borne]) {
   require shares.paid.size == @layers.size and borne.size == @layers.size
   proved require every at, layer in @layers { is_within_terms(layer, used_at(at, shares, borne)) }
   claim shares.paid.size == @layers.size
@@ -341,20 +341,20 @@ pub fn Offer.split_year(self, year: Year) -> Shares {
   claim adds_up(result, year.total.units)
   claim result.paid.size == @layers.size
   claim every at, layer in @layers {
-    due = yearly_due(layer, year.losses)
+    due = total_due(layer, year.losses)
     if layer.drops_down { result.paid[at].units >= due } else { result.paid[at].units == due }
   }
 
   claim if @layers.all(layer => not layer.drops_down or layer.yearly_deductible == 0) {
     result.kept.deductibles.units
       == year.losses.sum(loss => in_gaps(@layers, loss))
-        - @layers.sum(layer => yearly_waived(layer, year.losses))
-        + @layers.sum(layer => under_yearly_deductible(layer, year.losses))
+        - @layers.sum(layer => total_waived(layer, year.losses))
+        + @layers.sum(layer => total_under_yearly_deductible(layer, year.losses))
   }
 
   claim result.kept.uninsured.units == year.losses.sum(loss => above_layers(@layers, loss))
   claim if @layers.all(layer => not layer.drops_down) {
-    result.kept.cap_spent.units == @layers.sum(layer => over_cap(layer, year.losses))
+    result.kept.cap_spent.units == @layers.sum(layer => total_over_cap(layer, year.losses))
   }
 
   // No insurer is shown paying more than it has agreed to.
@@ -387,34 +387,34 @@ pub fn Offer.split_year(self, year: Year) -> Shares {
     invariant every at, layer in @layers {
       used = used_at(at, shares, borne)
       is_within_terms(layer, used)
-        and has_taken(layer, used, yearly_part(layer, year.losses[..done]))
+        and has_taken(layer, used, total_incoming(layer, year.losses[..done]))
         and if layer.deductible_cap is some(cap) {
-          used.deductible_cap == min(yearly_below(layer, year.losses[..done]), cap.units)
+          used.deductible_cap == min(total_below_deductible(layer, year.losses[..done]), cap.units)
         }
     }
 
     invariant kept_of_gaps(shares, borne)
       == year.losses[..done].sum(earlier => in_gaps(@layers, earlier))
-        - if @layers.size > 0 { yearly_waived(@layers[0], year.losses[..done]) } else { 0 }
+        - if @layers.size > 0 { total_waived(@layers[0], year.losses[..done]) } else { 0 }
 
-    @add_loss(loss, edit shares, edit borne)
+    @split_loss(loss, edit shares, edit borne)
   }
 
-  prove @layers.sum(layer => yearly_waived(layer, year.losses))
-    == if @layers.size > 0 { yearly_waived(@layers[0], year.losses) } else { 0 }
+  prove @layers.sum(layer => total_waived(layer, year.losses))
+    == if @layers.size > 0 { total_waived(@layers[0], year.losses) } else { 0 }
   prove every at, layer in @layers {
     if not layer.drops_down or layer.yearly_deductible == 0 {
-      borne[at].yearly_deductible.units == under_yearly_deductible(layer, year.losses)
+      borne[at].yearly_deductible.units == total_under_yearly_deductible(layer, year.losses)
     }
   }
 
   prove if @layers.all(layer => not layer.drops_down or layer.yearly_deductible == 0) {
     borne.sum(part => part.yearly_deductible.units)
-      == @layers.sum(layer => under_yearly_deductible(layer, year.losses))
+      == @layers.sum(layer => total_under_yearly_deductible(layer, year.losses))
   }
 
   prove if @layers.all(layer => not layer.drops_down) {
-    shares.paid.sum(paid => paid.units) == @layers.sum(layer => yearly_due(layer, year.losses))
+    shares.paid.sum(paid => paid.units) == @layers.sum(layer => total_due(layer, year.losses))
   }
 
   proof losses_divide(@layers, year.losses)
@@ -424,57 +424,57 @@ pub fn Offer.split_year(self, year: Year) -> Shares {
 }
 
 // The rest of these are a whole year's figures for one layer, in cents.
-spec fn yearly_slices(layer: Layer, losses: [Amount]) -> Int {
+spec fn total_slices(layer: Layer, losses: [Amount]) -> Int {
   losses.sum(loss => slice_of(layer, loss))
 }
 
-spec fn yearly_below(layer: Layer, losses: [Amount]) -> Int {
+spec fn total_below_deductible(layer: Layer, losses: [Amount]) -> Int {
   losses.sum(loss => min(loss.units, layer.deductible.units))
 }
 
 // How far what's below the deductible goes beyond the deductible cap.
-spec fn yearly_waived(layer: Layer, losses: [Amount]) -> Int {
+spec fn total_waived(layer: Layer, losses: [Amount]) -> Int {
   cap = layer.deductible_cap else return 0
-  max(yearly_below(layer, losses) - cap.units, 0)
+  max(total_below_deductible(layer, losses) - cap.units, 0)
 }
 
 // What comes to the layer, apart from anything that it drops down to. The next three divide it.
-spec fn yearly_part(layer: Layer, losses: [Amount]) -> Int {
-  yearly_slices(layer, losses) + yearly_waived(layer, losses)
+spec fn total_incoming(layer: Layer, losses: [Amount]) -> Int {
+  total_slices(layer, losses) + total_waived(layer, losses)
 }
 
-spec fn under_yearly_deductible(layer: Layer, losses: [Amount]) -> Int {
-  min(yearly_part(layer, losses), layer.yearly_deductible.units)
+spec fn total_under_yearly_deductible(layer: Layer, losses: [Amount]) -> Int {
+  min(total_incoming(layer, losses), layer.yearly_deductible.units)
 }
 
-spec fn yearly_due(layer: Layer, losses: [Amount]) -> Int {
-  due = max(yearly_part(layer, losses) - layer.yearly_deductible.units, 0)
+spec fn total_due(layer: Layer, losses: [Amount]) -> Int {
+  due = max(total_incoming(layer, losses) - layer.yearly_deductible.units, 0)
   if layer.yearly_cap is some(cap) { min(due, cap.units) } else { due }
 }
 
-spec fn over_cap(layer: Layer, losses: [Amount]) -> Int {
+spec fn total_over_cap(layer: Layer, losses: [Amount]) -> Int {
   cap = layer.yearly_cap else return 0
-  max(yearly_part(layer, losses) - layer.yearly_deductible.units - cap.units, 0)
+  max(total_incoming(layer, losses) - layer.yearly_deductible.units - cap.units, 0)
 }
 
 proof fn losses_divide(layers: [Layer], losses: [Amount]) {
   claim losses.sum(loss => loss.units)
     == losses.sum(loss => in_gaps(layers, loss))
       + losses.sum(loss => above_layers(layers, loss))
-      + layers.sum(layer => yearly_slices(layer, losses))
+      + layers.sum(layer => total_slices(layer, losses))
 
   last = losses.last() else return
   earlier = losses[..losses.size - 1]
   losses_divide(layers, earlier)
-  prove layers.sum(layer => yearly_slices(layer, losses))
-    == layers.sum(layer => yearly_slices(layer, earlier))
+  prove layers.sum(layer => total_slices(layer, losses))
+    == layers.sum(layer => total_slices(layer, earlier))
       + layers.sum(layer => slice_of(layer, last))
 }
 
 proof fn parts_divide(layers: [Layer], losses: [Amount]) {
-  claim layers.sum(layer => yearly_slices(layer, losses))
-      + layers.sum(layer => yearly_waived(layer, losses))
-    == layers.sum(layer => under_yearly_deductible(layer, losses))
-      + layers.sum(layer => yearly_due(layer, losses))
-      + layers.sum(layer => over_cap(layer, losses))
+  claim layers.sum(layer => total_slices(layer, losses))
+      + layers.sum(layer => total_waived(layer, losses))
+    == layers.sum(layer => total_under_yearly_deductible(layer, losses))
+      + layers.sum(layer => total_due(layer, losses))
+      + layers.sum(layer => total_over_cap(layer, losses))
 }

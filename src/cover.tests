@@ -9,7 +9,7 @@ fn tower() -> Offer {
 fn Offer.split_after(self, loss: Amount, paid_earlier: [Money]) -> Shares {
   var shares = Shares { kept: Kept {}, paid: paid_earlier }
   var borne = List.filled(@layers.size, Borne {})
-  @add_loss(loss, edit shares, edit borne)
+  @split_loss(loss, edit shares, edit borne)
   for at, earlier in paid_earlier { shares.paid[at] -= earlier }
   shares
 }

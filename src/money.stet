@@ -6,6 +6,9 @@ pub type Money = Decimal(2)
 // in 64 bits of cents.
 pub type Amount = Money where 0 <= it <= 1_000_000_000_000_000
 
+// That top of 10^15, in cents, for claims. It isn't worked out from Amount, so that they check it.
+pub const most_cents = 100 * 1_000_000_000_000_000
+
 // An amount to the cent, as in $1,250.50, or $1,250 if there are no cents.
 pub fn exact(amount: Money, currency: Str) -> Text {
   currency + amount.text().trim_suffix(".00").with_commas()

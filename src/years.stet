@@ -1,5 +1,5 @@
 // The possible years, each with its losses.
-import ./money { Amount }
+import ./money { Amount, most_cents }
 import ./names
 
 // The losses are in the order in which they happen.
@@ -16,7 +16,7 @@ pub fn Year.new(name: Str) -> Year { Year { name, losses: [], total: 0 } }
 
 pub fn Year.add_loss(edit self, loss: Amount) {
   claim if succeeds { @losses == old @losses + [loss] }
-  claim fails == (old @total.units + loss.units > 100_000_000_000_000_000)
+  claim fails == (old @total.units + loss.units > most_cents)
 
   @total = Amount.of(@total + loss) else fail TotalTooLarge {}
   @losses.push(loss)
