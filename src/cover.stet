@@ -35,8 +35,62 @@ pub data Shares { kept: Kept, paid: List<Money> }
 // What the client has paid so far this year toward a layer's deductible cap and yearly deductible.
 data Borne { deductible: Money = 0, yearly_deductible: Money = 0 }
 
-// Divides one loss, and adds it to the year's shares so far and to what the client has borne at
-// each layer.
+// Takes a loss through this layer by README.md's five steps, and returns what the client pays here
+// as deductibles. The loss is divided from the bottom up. `divided` is how far that has gone, and
+// `shortfall` is what the layers so far couldn't pay. `paid` and `borne` are for this year so far.
+fn Layer.meet_loss(
+  self,
+  loss: Amount,
+  edit divided: Money,
+  edit shortfall: Money,
+  edit paid: Money,
+  edit borne: Borne,
+) -> Money {
+  // 1. Its own slice comes to it, and the client pays any gap below that.
+  bottom = min(loss, @deductible)
+  top = if @limit is some(limit) { min(loss, @deductible + limit) } else { loss }
+  var due = top - bottom
+  var deductibles = bottom - divided
+  divided = top
+
+  // 2. If it drops down, it takes as much of the shortfall as fits in its limit.
+  if @drops_down {
+    taken_over = within(@limit, due, shortfall)
+    shortfall -= taken_over
+    due += taken_over
+  }
+
+  // 3. Past the deductible cap, the deductible comes to it too. Only the lowest layer has one.
+  if @deductible_cap is some(cap) {
+    deductibles = within(cap, borne.deductible, bottom)
+    borne.deductible += deductibles
+    due += bottom - deductibles
+  }
+
+  // 4. The client pays whatever remains of the yearly deductible.
+  if @yearly_deductible > 0 {
+    owed = within(@yearly_deductible, borne.yearly_deductible, due)
+    borne.yearly_deductible += owed
+    deductibles += owed
+    due -= owed
+  }
+
+  // 5. It pays the rest, up to its yearly cap. What it can't pay joins the shortfall.
+  payment = within(@yearly_cap, paid, due)
+  paid += payment
+  shortfall += due - payment
+
+  deductibles
+}
+
+// As much of an amount as fits under a ceiling, some of which has been used. None is unlimited.
+fn within(ceiling: Amount?, used: Money, amount: Money) -> Money {
+  most = ceiling else return amount
+  if used >= most { 0 } else { min(amount, most - used) }
+}
+
+// Takes one loss up through the layers, and adds it to the year's shares so far and to what the
+// client has borne at each layer. The claims' terms are defined in cover/spec.stet.
 fn Offer.split_loss(self, loss: Amount, edit shares: Shares, edit borne: [Borne]) {
   require shares.paid.size == @layers.size and borne.size == @layers.size
   proved require every at, layer in @layers { is_within_terms(layer, used_at(at, shares, borne)) }
@@ -63,8 +117,8 @@ fn Offer.split_loss(self, loss: Amount, edit shares: Shares, edit borne: [Borne]
       }
   }
 
-  var divided: Money = 0    // The loss is divided from the bottom up, and this is how far.
-  var shortfall: Money = 0  // what the layers so far couldn't pay
+  var divided: Money = 0
+  var shortfall: Money = 0
   for at, layer in @layers {
     invariant shortfall >= 0 and 0 <= divided <= loss
     invariant cents_in(shares) + shortfall.units == cents_in(old shares) + divided.units
@@ -95,45 +149,17 @@ fn Offer.split_loss(self, loss: Amount, edit shares: Shares, edit borne: [Borne]
       }
     }
 
-    bottom = min(loss, layer.deductible)
-    top = if layer.limit is some(limit) { min(loss, layer.deductible + limit) } else { loss }
-    var due = top - bottom              // what has come to the layer
-    var deductibles = bottom - divided  // what the client pays here
-
-    if layer.drops_down {
-      taken_over = within(layer.limit, due, shortfall)
-      shortfall -= taken_over
-      due += taken_over
-    }
-
-    if layer.deductible_cap is some(cap) {
-      deductibles = within(cap, borne[at].deductible, bottom)
-      borne[at].deductible += deductibles
-      due += bottom - deductibles
-    }
-
-    if layer.yearly_deductible > 0 {
-      yearly = within(layer.yearly_deductible, borne[at].yearly_deductible, due)
-      borne[at].yearly_deductible += yearly
-      deductibles += yearly
-      due -= yearly
-    }
-
-    payment = within(layer.yearly_cap, shares.paid[at], due)
-    shares.kept.deductibles += deductibles
-    shortfall += due - payment
-    shares.paid[at] += payment
-    divided = top
+    shares.kept.deductibles += layer.meet_loss(
+      loss,
+      edit divided,
+      edit shortfall,
+      edit shares.paid[at],
+      edit borne[at],
+    )
   }
 
   shares.kept.cap_spent += shortfall
   shares.kept.uninsured += loss - divided
-}
-
-// As much of an amount as fits under a ceiling, some of which has been used. None is unlimited.
-fn within(ceiling: Amount?, used: Money, amount: Money) -> Money {
-  most = ceiling else return amount
-  if used >= most { 0 } else { min(amount, most - used) }
 }
 
 // Passes a year's losses through the layers in order. Every term starts the year whole.
