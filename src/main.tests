@@ -29,13 +29,52 @@ const ledger_csv = """
 
   """
 
-fn with_tool(scene: fn()) {
-  scenarios.run(
-    main,
-    autostart: false,
-    files: [("years", years_csv), ("offers", offers_csv)],
-    scene,
-  )
+fn with_tables(years: Str, offers: Str, scene: fn()) {
+  scenarios.run(main, autostart: false, files: [("years", years), ("offers", offers)], scene)
+}
+
+fn with_tool(scene: fn()) { with_tables(years_csv, offers_csv, scene) }
+
+fn expect_printed(years: Str, offers: Str, options: Str, stdout: Str) {
+  with_tables(years, offers, () => {
+    expect run_command("years offers {options}") == CommandResult { stdout }
+  })
+}
+
+fn expect_ledger(years: Str, offers: Str, ledger: Str) {
+  expect_printed(years, offers, "--csv", ledger)
+}
+
+fn expect_costs(years: Str, offers: Str, list: Str, rows: Str) {
+  expect_printed(years, offers, "--at {list} --csv", "one_in,offer,cost_with_premiums\n{rows}\n")
+}
+
+// Saves the chart, with no complaint, and passes it to `check`.
+fn with_chart(years: Str, offers: Str, options: Str, check: fn(Str)) {
+  with_tables(years, offers, () => {
+    expect run_command("years offers {options} -o chart.svg") == CommandResult {}
+    check(read_file("chart.svg") else panic("the chart was saved"))
+  })
+}
+
+fn expect_only_sentence(years: Str, offers: Str, one_in: Int, sentence: Str) {
+  with_chart(years, offers, "--at {one_in}", chart => {
+    texts = panels_of(chart)[0].all("text").map(text => text.text)
+    expect texts.filter(text => text.contains("cheaper")) == [sentence]
+  })
+}
+
+// Expects the same refusal of the chart and of the table. Nothing is printed or saved, and any
+// earlier output is left alone.
+fn expect_refused(years: Str, offers: Str, message: Str, exit_code: Int = 1, options: Str = "") {
+  with_tables(years, offers, () => {
+    write_file("old", "earlier")
+    for output in ["", "--csv", "-o new", "--csv -o new", "-o old", "--csv -o old"] {
+      expect run_command("years offers {options} {output}") == refusal(exit_code, message)
+    }
+
+    expect read_file("new") is none and read_file("old") == "earlier"
+  })
 }
 
 fn refusal(exit_code: Int, message: Str) -> CommandResult {
@@ -78,9 +117,8 @@ test "skipped years get a warning, and don't stretch the axis" with scenarios {
 }
 
 test "neither a named year nor an exponent silences the warning" with scenarios {
-  with_tool(() => {
-    write_file("years", "year,loss\n99998,20\n1e+05,70\nStress,1500\n100000,90\n100001,\n")
-    write_file("offers", offers_header + one_layer)
+  years = "year,loss\n99998,20\n1e+05,70\nStress,1500\n100000,90\n100001,\n"
+  with_tables(years, one_layer, () => {
     expect run_command("years offers --at 1,2,4 --csv") == CommandResult {
       stdout: "one_in,offer,cost_with_premiums\n1,A,10.00\n2,A,170.00\n4,A,510.00\n",
       stderr: "whopays: warning: year 99999 isn't listed, so it isn't counted. "
@@ -100,20 +138,7 @@ test "a table with a mistake is named, and the last output is left alone" with s
   })
 }
 
-const one_layer = "A,P,10,100,1000,\n"
-
-// Expects the same refusal of the chart and of the ledger, with nothing printed or saved.
-fn expect_refused(years: Str, offer_rows: Str, message: Str, header: Str = offers_header) {
-  with_tool(() => {
-    write_file("years", years)
-    write_file("offers", header + offer_rows)
-    for options in ["", " --csv", " -o out", " --csv -o out"] {
-      expect run_command("years offers{options}") == refusal(1, message)
-    }
-
-    expect read_file("out") is none
-  })
-}
+const one_layer = offers_header + "A,P,10,100,1000,\n"
 
 test "a row of totals isn't drawn as a year" with scenarios {
   advice = "looks like a row of totals. Remove the row, or rename it if it's a real year"
@@ -156,7 +181,11 @@ test "years that restart in each simulation aren't added together" with scenario
 test "a 0 that meant unlimited isn't drawn as a layer that pays nothing" with scenarios {
   years = "year,loss\n1,200\n2,5000\n"
   advice = "would make the layer pay nothing. Leave the cell empty for unlimited"
-  expect_refused(years, "A,P,10,100,1000,0\n", "offers: line 2: the yearly_cap '0' {advice}")
+  expect_refused(
+    years,
+    offers_header + "A,P,10,100,1000,0\n",
+    "offers: line 2: the yearly_cap '0' {advice}",
+  )
   expect_refused(
     years,
     one_layer + "A,X,5,1100,0.00,\n",
@@ -175,50 +204,36 @@ test "a plus sign doesn't let a thousands mark through" with scenarios {
   expect_refused("year,loss,note\n1,+12,000\n", one_layer, "years: line 2: '+12,000' {advice}")
   expect_refused(
     "year,loss\n1,200\n2,\n",
-    "A,P,+12,000,100,1000\n",
+    offers_header + "A,P,+12,000,100,1000\n",
     "offers: line 2: '+12,000' {advice}",
   )
 }
 
 test "other columns, other totals, other zeros and mixed years are still read" with scenarios {
-  with_tool(() => {
-    write_file(
-      "years",
-      """
-        year,loss,exchange_rate,total_paid
-        1,0,1.1,0
-        Storm,900,1.2,900
-        2,200,1.1,200
-        Storm,300,1.2,300
-        """,
-    )
-    write_file("offers", offers_header + "Total Cover,Total,0,0,500,700\n")
-    stdout = """
-      year,one_in,losses,offer,cost_with_premiums,payer,part,pays
-      1,1.00,0.00,Total Cover,0.00,client,deductibles,0.00
-      1,1.00,0.00,Total Cover,0.00,client,cap spent,0.00
-      1,1.00,0.00,Total Cover,0.00,client,uninsured,0.00
-      1,1.00,0.00,Total Cover,0.00,insurer,Total,0.00
-      2,1.50,200.00,Total Cover,0.00,client,deductibles,0.00
-      2,1.50,200.00,Total Cover,0.00,client,cap spent,0.00
-      2,1.50,200.00,Total Cover,0.00,client,uninsured,0.00
-      2,1.50,200.00,Total Cover,0.00,insurer,Total,200.00
-      Storm,3.00,1200.00,Total Cover,500.00,client,deductibles,0.00
-      Storm,3.00,1200.00,Total Cover,500.00,client,cap spent,100.00
-      Storm,3.00,1200.00,Total Cover,500.00,client,uninsured,400.00
-      Storm,3.00,1200.00,Total Cover,500.00,insurer,Total,700.00
+  years = """
+    year,loss,exchange_rate,total_paid
+    1,0,1.1,0
+    Storm,900,1.2,900
+    2,200,1.1,200
+    Storm,300,1.2,300
+    """
+  ledger = """
+    year,one_in,losses,offer,cost_with_premiums,payer,part,pays
+    1,1.00,0.00,Total Cover,0.00,client,deductibles,0.00
+    1,1.00,0.00,Total Cover,0.00,client,cap spent,0.00
+    1,1.00,0.00,Total Cover,0.00,client,uninsured,0.00
+    1,1.00,0.00,Total Cover,0.00,insurer,Total,0.00
+    2,1.50,200.00,Total Cover,0.00,client,deductibles,0.00
+    2,1.50,200.00,Total Cover,0.00,client,cap spent,0.00
+    2,1.50,200.00,Total Cover,0.00,client,uninsured,0.00
+    2,1.50,200.00,Total Cover,0.00,insurer,Total,200.00
+    Storm,3.00,1200.00,Total Cover,500.00,client,deductibles,0.00
+    Storm,3.00,1200.00,Total Cover,500.00,client,cap spent,100.00
+    Storm,3.00,1200.00,Total Cover,500.00,client,uninsured,400.00
+    Storm,3.00,1200.00,Total Cover,500.00,insurer,Total,700.00
 
-      """
-    expect run_command("years offers --csv") == CommandResult { stdout }
-  })
-}
-
-fn expect_ledger(years: Str, offers: Str, ledger: Str) {
-  with_tool(() => {
-    write_file("years", years)
-    write_file("offers", offers)
-    expect run_command("years offers --csv") == CommandResult { stdout: ledger }
-  })
+    """
+  expect_ledger(years, offers_header + "Total Cover,Total,0,0,500,700\n", ledger)
 }
 
 test "an umbrella that drops down pays once the primary is spent" with scenarios {
@@ -376,12 +391,7 @@ test "the terms work together, in any order of rows and columns" with scenarios 
 }
 
 test "the chart states the terms that take effect, each under its own layer" with scenarios {
-  with_tool(() => {
-    write_file("years", mixed_years)
-    write_file("offers", mixed_offers)
-    expect run_command("years offers -o chart.svg") == CommandResult {}
-
-    chart = read_file("chart.svg") else panic("the chart was saved")
+  with_chart(mixed_years, mixed_offers, "", chart => {
     (umbrella, some(primary)) = chart.cut_text(">Primary<") else panic("Primary is in the legend")
     expect umbrella.contains(">Drops down:") and not primary.contains("Drops down")
     expect umbrella.contains(">Yearly deductible of $40.25:") and not primary.contains("Yearly ded")
@@ -407,18 +417,16 @@ test "terms that change nothing leave the chart as it is without them" with scen
 test "a deductible cap above the lowest layer is refused" with scenarios {
   expect_refused(
     "year,loss\n1,200\n2,\n",
-    "A,Excess,5,1000,5000,,300\nA,Primary,10,100,900,,\n",
+    header_with("deductible_cap") + "A,Excess,5,1000,5000,,300\nA,Primary,10,100,900,,\n",
     "offers: in the offer 'A', 'Excess' has a deductible_cap, which only the lowest layer, 'Primary', may have",
-    header: header_with("deductible_cap"),
   )
 }
 
 test "an answer under drops_down that isn't yes or no is refused" with scenarios {
   expect_refused(
     "year,loss\n1,200\n2,\n",
-    "A,Primary,10,100,900,900,\nA,Excess,5,1000,5000,,maybe\n",
+    header_with("drops_down") + "A,Primary,10,100,900,900,\nA,Excess,5,1000,5000,,maybe\n",
     "offers: line 3: 'maybe' under drops_down has to be yes or no",
-    header: header_with("drops_down"),
   )
 }
 
@@ -426,15 +434,6 @@ const ten_years = "year,loss\n1,\n2,40\n3,1100.50\n4,100\n5,\n6,250\n7,700\n8,20
   + "10,150\n10,150\n10,150\n10,150\n"
 
 const low_and_high = offers_header + "Low,Primary,80,50,950,\nHigh,Primary,40,300,2000,\n"
-
-fn expect_costs(years: Str, offers: Str, list: Str, rows: Str) {
-  with_tool(() => {
-    write_file("years", years)
-    write_file("offers", offers)
-    expect run_command("years offers --at {list} --csv")
-      == CommandResult { stdout: "one_in,offer,cost_with_premiums\n{rows}\n" }
-  })
-}
 
 test "--at with --csv gives each offer's cost at each rarity" with scenarios {
   rows = """
@@ -497,7 +496,7 @@ test "simulations whose years have their own names are read" with scenarios {
     1,1-2,,,
     2,2-1,+1250.50,9,June
     """
-  expect_costs(years, offers_header + one_layer, "1,2,3", "1,A,10.00\n2,A,170.00\n3,A,260.50")
+  expect_costs(years, one_layer, "1,2,3", "1,A,10.00\n2,A,170.00\n3,A,260.50")
 }
 
 test "a name in the costs isn't run as a formula either" with scenarios {
@@ -505,12 +504,8 @@ test "a name in the costs isn't run as a formula either" with scenarios {
 }
 
 test "--at puts each offer's costs in its legend" with scenarios {
-  with_tool(() => {
-    write_file("years", ten_years)
-    write_file("offers", low_and_high)
-    expect run_command("years offers --at 10,4 -o chart.svg") == CommandResult {}
-
-    panel = panels_of(read_file("chart.svg") else panic("the chart was saved"))[0]
+  with_chart(ten_years, low_and_high, "--at 10,4", chart => {
+    panel = panels_of(chart)[0]
     rows = panel.all("text").filter_map(label => {
       if label.text is "Low" | "High" { return some(label.text) }
       if not label.text.starts_with("Cost at") { return none }
@@ -538,22 +533,10 @@ fn quiet_after(losses: [Int], year_count: Int) -> Text {
   years
 }
 
-fn expect_only_sentence(years: Str, offer_rows: Str, one_in: Int, sentence: Str) {
-  with_tool(() => {
-    write_file("years", years)
-    write_file("offers", offers_header + offer_rows)
-    expect run_command("years offers --at {one_in} -o chart.svg") == CommandResult {}
-
-    panel = panels_of(read_file("chart.svg") else panic("the chart was saved"))[0]
-    expect panel.all("text").map(text => text.text).filter(text => text.contains("cheaper"))
-      == [sentence]
-  })
-}
-
 test "a sentence doesn't give costs at a rarity that was rounded down" with scenarios {
   expect_only_sentence(
     quiet_after(List.filled(3, 1_000_000), 500),
-    "Bare,,,,,\nCovered,All,500,0,,\n",
+    offers_header + "Bare,,,,,\nCovered,All,500,0,,\n",
     166,
     "Just past 1 in 166, Covered becomes cheaper than Bare: $500 against $1,000,000.",
   )
@@ -562,39 +545,24 @@ test "a sentence doesn't give costs at a rarity that was rounded down" with scen
 test "crossovers are counted even if their rarities are written alike" with scenarios {
   expect_only_sentence(
     quiet_after(List.filled(109, 3_000_000) + [1_000_000], 1100),
-    "High,X,100,1000000,,\nLow,P,500,0,1000000,\n",
+    offers_header + "High,X,100,1000000,,\nLow,P,500,0,1000000,\n",
     10,
     "From 1 in 10, the lead changes 2 times. "
       + "Just past 1 in 10, High becomes cheaper than Low: $1,000,100 against $2,000,500.",
   )
 }
 
-// Expects the same refusal of the chart and of the table, and the last output to be left alone.
-fn expect_list_refused(list: Str, message: Str) {
-  with_tool(() => {
-    write_file("years", ten_years)
-    write_file("offers", low_and_high)
-    write_file("out", "earlier")
-    for options in ["", " --csv", " -o out", " --csv -o out"] {
-      expect run_command("years offers --at {list}{options}") == refusal(2, message)
-    }
-
-    expect read_file("out") == "earlier"
-  })
-}
-
 test "a list of rarities in any other form is a wrong option" with scenarios {
   list = each("2,05", "2.5", "5,2,5", "1,2,3,4,5,6,7,8,9", "-5", "''", "99999999999999999999")
   message = "--at has to be one to eight different whole numbers, as in 10,100,250. Each is "
     + "from 1 to the number of years, in digits alone, with no 0 in front (see --help)"
-  expect_list_refused(list, message)
+  expect_refused(ten_years, low_and_high, message, exit_code: 2, options: "--at {list}")
 }
 
 test "no cost is made up for a rarity that the years can't support" with scenarios {
-  expect_list_refused(
-    each("11", "2,11,10"),
-    "--at asks for 1 in 11, but 10 years can show nothing rarer than 1 in 10",
-  )
+  list = each("11", "2,11,10")
+  message = "--at asks for 1 in 11, but 10 years can show nothing rarer than 1 in 10"
+  expect_refused(ten_years, low_and_high, message, exit_code: 2, options: "--at {list}")
 }
 
 test "the help shows --at" with scenarios {
@@ -670,18 +638,14 @@ test "the largest losses and premiums give costs to the cent" with scenarios {
 const three_years = "year,loss\n1,200\n2,\n3,900\n"
 
 test "a year without losses counts toward the rarest that can be chosen" with scenarios {
-  with_tool(() => {
-    write_file("years", three_years)
-    write_file("offers", offers_header + one_layer)
-    expect run_command("years offers --at 2,4")
-      == refusal(2, "--at asks for 1 in 4, but 3 years can show nothing rarer than 1 in 3")
-  })
+  message = "--at asks for 1 in 4, but 3 years can show nothing rarer than 1 in 3"
+  expect_refused(three_years, one_layer, message, exit_code: 2, options: "--at 2,4")
 }
 
 test "layers that overlap by a cent are refused" with scenarios {
   expect_refused(
     three_years,
-    "A,Excess,5,1099.99,5000,\nA,Primary,10,100,1000,\n",
+    offers_header + "A,Excess,5,1099.99,5000,\nA,Primary,10,100,1000,\n",
     "offers: in the offer 'A', 'Excess' overlaps 'Primary'. A layer's deductible has to be at "
       + "least the deductible plus the limit of the one below",
   )
@@ -690,16 +654,15 @@ test "layers that overlap by a cent are refused" with scenarios {
 test "an offer isn't drawn without a term that can't be applied" with scenarios {
   expect_refused(
     three_years,
-    "A,P,10,100,1000,,50\n",
+    header_with("share") + "A,P,10,100,1000,,50\n",
     "offers: the column 'share' isn't a term that can be applied",
-    header: header_with("share"),
   )
 }
 
 test "a limit of 000 is refused both as thousands and as a zero" with scenarios {
   expect_refused(
     three_years,
-    "A,P,10,100,000,\n",
+    offers_header + "A,P,10,100,000,\n",
     "offers: line 2: '100,000' looks like one amount in two columns. Write amounts without "
       + "commas. If it's two amounts, the limit '000' would make the layer pay nothing. "
       + "Leave the cell empty for unlimited",
@@ -709,17 +672,14 @@ test "a limit of 000 is refused both as thousands and as a zero" with scenarios 
 test "a 000 under drops_down is refused under that name, and not as thousands" with scenarios {
   expect_refused(
     three_years,
-    "A,P,10,100,900,900,000\n",
+    header_with("drops_down") + "A,P,10,100,900,900,000\n",
     "offers: line 2: '000' under drops_down has to be yes or no",
-    header: header_with("drops_down"),
   )
 }
 
 test "the ledger isn't saved over an input" with scenarios {
-  with_tool(() => {
-    write_file("years", three_years)
-    write_file("offers", offers_header + one_layer)
+  with_tables(three_years, one_layer, () => {
     expect run_command("years offers --csv -o ./offers") == refusal(2, "--out is one of the inputs")
-    expect read_file("offers") == offers_header + one_layer
+    expect read_file("offers") == one_layer
   })
 }
