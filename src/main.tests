@@ -5,6 +5,8 @@ import server/scenarios {
 import ./chart/picture/reading { panels_of }
 import ./samples { header_with, offers_header }
 
+// Tables that several tests use
+
 const years_csv = "year,loss\nstorm,100\ncalm,\nstorm,700.01\n"
 
 const offers_csv = """
@@ -12,6 +14,80 @@ const offers_csv = """
   Tower,Primary,20,10,90,120
   Tower,Excess,5.50,100,500,
   """
+
+const three_years = "year,loss\n1,200\n2,\n3,900\n"
+
+const one_layer = offers_header + "A,P,10,100,1000,\n"
+
+const ten_years = "year,loss\n1,\n2,40\n3,1100.50\n4,100\n5,\n6,250\n7,700\n8,20\n9,400\n"
+  + "10,150\n10,150\n10,150\n10,150\n"
+
+const low_and_high = offers_header + "Low,Primary,80,50,950,\nHigh,Primary,40,300,2000,\n"
+
+const mixed_years = "year,loss\n1,220\n1,600\n2,\n1,180.10\n1,90\n"
+
+const mixed_offers = """
+  drops_down,offer,yearly_deductible,layer,premium,deductible,deductible_cap,limit,yearly_cap
+  Yes,Tower,40.25,Umbrella,15,250,,300,400
+  ,No insurance,,,,,,,
+  YES,Tower,0,Primary,45,50,75.50,150,200
+  """
+
+// Ways to run the command
+
+fn with_tables(years: Str, offers: Str, scene: fn()) {
+  scenarios.run(main, autostart: false, files: [("years", years), ("offers", offers)], scene)
+}
+
+fn with_tool(scene: fn()) { with_tables(years_csv, offers_csv, scene) }
+
+// Saves the chart, with no complaint, and passes it to `check`.
+fn with_chart(years: Str, offers: Str, options: Str, check: fn(Str)) {
+  with_tables(years, offers, () => {
+    expect run_command("years offers {options} -o chart.svg") == CommandResult {}
+    check(read_file("chart.svg") else panic("the chart was saved"))
+  })
+}
+
+fn expect_printed(years: Str, offers: Str, options: Str, stdout: Str) {
+  with_tables(years, offers, () => {
+    expect run_command("years offers {options}") == CommandResult { stdout }
+  })
+}
+
+fn expect_ledger(years: Str, offers: Str, ledger: Str) {
+  expect_printed(years, offers, "--csv", ledger)
+}
+
+fn expect_costs(years: Str, offers: Str, list: Str, rows: Str) {
+  expect_printed(years, offers, "--at {list} --csv", "one_in,offer,cost_with_premiums\n{rows}\n")
+}
+
+fn expect_only_sentence(years: Str, offers: Str, one_in: Int, sentence: Str) {
+  with_chart(years, offers, "--at {one_in}", chart => {
+    texts = panels_of(chart)[0].all("text").map(text => text.text)
+    expect texts.filter(text => text.contains("cheaper")) == [sentence]
+  })
+}
+
+fn refusal(exit_code: Int, message: Str) -> CommandResult {
+  CommandResult { exit_code, stderr: "whopays: {message}\n" }
+}
+
+// Expects the same refusal of the chart and of the table. Nothing is printed or saved, and any
+// earlier output is left alone.
+fn expect_refused(years: Str, offers: Str, message: Str, exit_code: Int = 1, options: Str = "") {
+  with_tables(years, offers, () => {
+    write_file("old", "earlier")
+    for output in ["", "--csv", "-o new", "--csv -o new", "-o old", "--csv -o old"] {
+      expect run_command("years offers {options} {output}") == refusal(exit_code, message)
+    }
+
+    expect read_file("new") is none and read_file("old") == "earlier"
+  })
+}
+
+// The ledger
 
 // Worked out by hand. The primary layer pays 90 of the first loss, and has 30 left for the second.
 const ledger_csv = """
@@ -29,211 +105,12 @@ const ledger_csv = """
 
   """
 
-fn with_tables(years: Str, offers: Str, scene: fn()) {
-  scenarios.run(main, autostart: false, files: [("years", years), ("offers", offers)], scene)
-}
-
-fn with_tool(scene: fn()) { with_tables(years_csv, offers_csv, scene) }
-
-fn expect_printed(years: Str, offers: Str, options: Str, stdout: Str) {
-  with_tables(years, offers, () => {
-    expect run_command("years offers {options}") == CommandResult { stdout }
-  })
-}
-
-fn expect_ledger(years: Str, offers: Str, ledger: Str) {
-  expect_printed(years, offers, "--csv", ledger)
-}
-
-fn expect_costs(years: Str, offers: Str, list: Str, rows: Str) {
-  expect_printed(years, offers, "--at {list} --csv", "one_in,offer,cost_with_premiums\n{rows}\n")
-}
-
-// Saves the chart, with no complaint, and passes it to `check`.
-fn with_chart(years: Str, offers: Str, options: Str, check: fn(Str)) {
-  with_tables(years, offers, () => {
-    expect run_command("years offers {options} -o chart.svg") == CommandResult {}
-    check(read_file("chart.svg") else panic("the chart was saved"))
-  })
-}
-
-fn expect_only_sentence(years: Str, offers: Str, one_in: Int, sentence: Str) {
-  with_chart(years, offers, "--at {one_in}", chart => {
-    texts = panels_of(chart)[0].all("text").map(text => text.text)
-    expect texts.filter(text => text.contains("cheaper")) == [sentence]
-  })
-}
-
-// Expects the same refusal of the chart and of the table. Nothing is printed or saved, and any
-// earlier output is left alone.
-fn expect_refused(years: Str, offers: Str, message: Str, exit_code: Int = 1, options: Str = "") {
-  with_tables(years, offers, () => {
-    write_file("old", "earlier")
-    for output in ["", "--csv", "-o new", "--csv -o new", "-o old", "--csv -o old"] {
-      expect run_command("years offers {options} {output}") == refusal(exit_code, message)
-    }
-
-    expect read_file("new") is none and read_file("old") == "earlier"
-  })
-}
-
-fn refusal(exit_code: Int, message: Str) -> CommandResult {
-  CommandResult { exit_code, stderr: "whopays: {message}\n" }
-}
-
 test "the ledger is printed or saved" with scenarios {
   with_tool(() => {
     expect run_command("years offers --csv") == CommandResult { stdout: ledger_csv }
     expect run_command("years offers --csv -o out") == CommandResult {}
     expect read_file("out") == ledger_csv
   })
-}
-
-test "the chart has its title, its currency and the worst year's figures" with scenarios {
-  with_tool(() => {
-    chart = run_command("years offers --title Bakery --currency €").stdout
-    expect chart.starts_with("<svg ")
-    for text in [
-      "Bakery",
-      "Who pays with Tower",
-      "Worst year (storm)",
-      "€800.01",
-      "€100.01",
-      "1 in 2",
-    ] {
-      expect chart.contains(">{text}</text>")
-    }
-  })
-}
-
-test "skipped years get a warning, and don't stretch the axis" with scenarios {
-  with_tool(() => {
-    write_file("gaps", "year,loss\n1,5\n100,7\n")
-    run = run_command("gaps offers")
-    expect run.exit_code == 0
-    expect run.stderr.starts_with("whopays: warning: year 2 isn't listed, so it isn't counted.")
-    expect run.stdout.contains(">1 in 2</text>") and not run.stdout.contains("1 in 100")
-  })
-}
-
-test "neither a named year nor an exponent silences the warning" with scenarios {
-  years = "year,loss\n99998,20\n1e+05,70\nStress,1500\n100000,90\n100001,\n"
-  with_tables(years, one_layer, () => {
-    expect run_command("years offers --at 1,2,4 --csv") == CommandResult {
-      stdout: "one_in,offer,cost_with_premiums\n1,A,10.00\n2,A,170.00\n4,A,510.00\n",
-      stderr: "whopays: warning: year 99999 isn't listed, so it isn't counted. "
-        + "A year without losses needs a row with an empty loss.\n",
-    }
-  })
-}
-
-test "a table with a mistake is named, and the last output is left alone" with scenarios {
-  with_tool(() => {
-    write_file("out", "earlier")
-    write_file("bad", "year,loss\n,1\n")
-    expect run_command("bad offers -o out") == refusal(1, "bad: line 2: the year has no name")
-    expect run_command("years bad -o out")
-      == refusal(1, "bad: the first line has to name the column 'offer'")
-    expect read_file("out") == "earlier"
-  })
-}
-
-const one_layer = offers_header + "A,P,10,100,1000,\n"
-
-test "a row of totals isn't drawn as a year" with scenarios {
-  advice = "looks like a row of totals. Remove the row, or rename it if it's a real year"
-  expect_refused(
-    "year,loss\n1,200\n2,\n3,900\nTotal,1100\n",
-    one_layer,
-    "years: line 5: 'Total' {advice}",
-  )
-  expect_refused(
-    "year,loss\n2021/22,100\n2021/22,50\n2021/22 SUBTOTAL,150\n2022/23,300\n",
-    one_layer,
-    "years: line 4: '2021/22 SUBTOTAL' {advice}",
-  )
-}
-
-test "years with probabilities aren't drawn as equally likely" with scenarios {
-  advice =
-    "looks like a weight, but the years must be equally likely. If they are, remove the column"
-  expect_refused(
-    "year,loss,probability\n1,200,0.9\n2,5000,0.1\n",
-    one_layer,
-    "years: the column 'probability' {advice}",
-  )
-  expect_refused(
-    "Return Period,year,loss\n2,1,200\n2,2,5000\n",
-    one_layer,
-    "years: the column 'return_period' {advice}",
-  )
-}
-
-test "years that restart in each simulation aren't added together" with scenarios {
-  expect_refused(
-    "Trial ID,year,loss\n1,1,200\n1,2,\n2,01,900\n2,2,50\n",
-    one_layer,
-    "years: line 4: year '01' has '2' in the column 'trial_id', but had '1' before. "
-      + "Give each simulation's years their own names",
-  )
-}
-
-test "a 0 that meant unlimited isn't drawn as a layer that pays nothing" with scenarios {
-  years = "year,loss\n1,200\n2,5000\n"
-  advice = "would make the layer pay nothing. Leave the cell empty for unlimited"
-  expect_refused(
-    years,
-    offers_header + "A,P,10,100,1000,0\n",
-    "offers: line 2: the yearly_cap '0' {advice}",
-  )
-  expect_refused(
-    years,
-    one_layer + "A,X,5,1100,0.00,\n",
-    "offers: line 3: the limit '0.00' {advice}",
-  )
-}
-
-test "a plus sign doesn't let a thousands mark through" with scenarios {
-  expect_refused(
-    "year,loss\n1,+12.500\n2,\n",
-    one_layer,
-    "years: line 2: the loss '+12.500' could mean 12500 or 12.50, so write one of those",
-  )
-
-  advice = "looks like one amount in two columns. Write amounts without commas"
-  expect_refused("year,loss,note\n1,+12,000\n", one_layer, "years: line 2: '+12,000' {advice}")
-  expect_refused(
-    "year,loss\n1,200\n2,\n",
-    offers_header + "A,P,+12,000,100,1000\n",
-    "offers: line 2: '+12,000' {advice}",
-  )
-}
-
-test "other columns, other totals, other zeros and mixed years are still read" with scenarios {
-  years = """
-    year,loss,exchange_rate,total_paid
-    1,0,1.1,0
-    Storm,900,1.2,900
-    2,200,1.1,200
-    Storm,300,1.2,300
-    """
-  ledger = """
-    year,one_in,losses,offer,cost_with_premiums,payer,part,pays
-    1,1.00,0.00,Total Cover,0.00,client,deductibles,0.00
-    1,1.00,0.00,Total Cover,0.00,client,cap spent,0.00
-    1,1.00,0.00,Total Cover,0.00,client,uninsured,0.00
-    1,1.00,0.00,Total Cover,0.00,insurer,Total,0.00
-    2,1.50,200.00,Total Cover,0.00,client,deductibles,0.00
-    2,1.50,200.00,Total Cover,0.00,client,cap spent,0.00
-    2,1.50,200.00,Total Cover,0.00,client,uninsured,0.00
-    2,1.50,200.00,Total Cover,0.00,insurer,Total,200.00
-    Storm,3.00,1200.00,Total Cover,500.00,client,deductibles,0.00
-    Storm,3.00,1200.00,Total Cover,500.00,client,cap spent,100.00
-    Storm,3.00,1200.00,Total Cover,500.00,client,uninsured,400.00
-    Storm,3.00,1200.00,Total Cover,500.00,insurer,Total,700.00
-
-    """
-  expect_ledger(years, offers_header + "Total Cover,Total,0,0,500,700\n", ledger)
 }
 
 test "an umbrella that drops down pays once the primary is spent" with scenarios {
@@ -357,15 +234,6 @@ test "the client pays no more of the deductible than its cap" with scenarios {
   expect_ledger(years, offers, ledger)
 }
 
-const mixed_years = "year,loss\n1,220\n1,600\n2,\n1,180.10\n1,90\n"
-
-const mixed_offers = """
-  drops_down,offer,yearly_deductible,layer,premium,deductible,deductible_cap,limit,yearly_cap
-  Yes,Tower,40.25,Umbrella,15,250,,300,400
-  ,No insurance,,,,,,,
-  YES,Tower,0,Primary,45,50,75.50,150,200
-  """
-
 test "the terms work together, in any order of rows and columns" with scenarios {
   ledger = """
     year,one_in,losses,offer,cost_with_premiums,payer,part,pays
@@ -388,6 +256,25 @@ test "the terms work together, in any order of rows and columns" with scenarios 
 
     """
   expect_ledger(mixed_years, mixed_offers, ledger)
+}
+
+// The chart
+
+test "the chart has its title, its currency and the worst year's figures" with scenarios {
+  with_tool(() => {
+    chart = run_command("years offers --title Bakery --currency €").stdout
+    expect chart.starts_with("<svg ")
+    for text in [
+      "Bakery",
+      "Who pays with Tower",
+      "Worst year (storm)",
+      "€800.01",
+      "€100.01",
+      "1 in 2",
+    ] {
+      expect chart.contains(">{text}</text>")
+    }
+  })
 }
 
 test "the chart states the terms that take effect, each under its own layer" with scenarios {
@@ -414,26 +301,36 @@ test "terms that change nothing leave the chart as it is without them" with scen
   })
 }
 
-test "a deductible cap above the lowest layer is refused" with scenarios {
-  expect_refused(
-    "year,loss\n1,200\n2,\n",
-    header_with("deductible_cap") + "A,Excess,5,1000,5000,,300\nA,Primary,10,100,900,,\n",
-    "offers: in the offer 'A', 'Excess' has a deductible_cap, which only the lowest layer, 'Primary', may have",
+// The first years have a loss each, and the rest have none.
+fn quiet_after(losses: [Int], year_count: Int) -> Text {
+  var years = "year,loss\n"
+  for at in 0..year_count {
+    years.add("{at + 1},{losses.get(at).map(loss => "{loss}") else ""}\n")
+  }
+
+  years
+}
+
+test "a sentence doesn't give costs at a rarity that was rounded down" with scenarios {
+  expect_only_sentence(
+    quiet_after(List.filled(3, 1_000_000), 500),
+    offers_header + "Bare,,,,,\nCovered,All,500,0,,\n",
+    166,
+    "Just past 1 in 166, Covered becomes cheaper than Bare: $500 against $1,000,000.",
   )
 }
 
-test "an answer under drops_down that isn't yes or no is refused" with scenarios {
-  expect_refused(
-    "year,loss\n1,200\n2,\n",
-    header_with("drops_down") + "A,Primary,10,100,900,900,\nA,Excess,5,1000,5000,,maybe\n",
-    "offers: line 3: 'maybe' under drops_down has to be yes or no",
+test "crossovers are counted even if their rarities are written alike" with scenarios {
+  expect_only_sentence(
+    quiet_after(List.filled(109, 3_000_000) + [1_000_000], 1100),
+    offers_header + "High,X,100,1000000,,\nLow,P,500,0,1000000,\n",
+    10,
+    "From 1 in 10, the lead changes 2 times. "
+      + "Just past 1 in 10, High becomes cheaper than Low: $1,000,100 against $2,000,500.",
   )
 }
 
-const ten_years = "year,loss\n1,\n2,40\n3,1100.50\n4,100\n5,\n6,250\n7,700\n8,20\n9,400\n"
-  + "10,150\n10,150\n10,150\n10,150\n"
-
-const low_and_high = offers_header + "Low,Primary,80,50,950,\nHigh,Primary,40,300,2000,\n"
+// Costs at chosen rarities
 
 test "--at with --csv gives each offer's cost at each rarity" with scenarios {
   rows = """
@@ -487,16 +384,16 @@ test "1 in 1,000 of 1,001 years is the second costliest, and has no comma" with 
   expect_costs(years, offers, "1000,100,1001", rows)
 }
 
-test "simulations whose years have their own names are read" with scenarios {
-  years = """
-    sim,year,loss,event_id,run_date
-    1,1-1,200,7,May
-    01,1-1,60,8,June
-    ,1-1,,,
-    1,1-2,,,
-    2,2-1,+1250.50,9,June
+test "the largest losses and premiums give costs to the cent" with scenarios {
+  years = "year,loss\n1,999999999999999.99\n2,0.01\n1,0.01\n"
+  offers = offers_header + "Dear,P,1000000000000000,999999999999999.98,,\n=1+1,,,,,\n"
+  rows = """
+    1,Dear,1000000000000000.01
+    "1","'=1+1","0.01"
+    2,Dear,1999999999999999.99
+    "2","'=1+1","1000000000000000.00"
     """
-  expect_costs(years, one_layer, "1,2,3", "1,A,10.00\n2,A,170.00\n3,A,260.50")
+  expect_costs(years, offers, "2,1", rows)
 }
 
 test "a name in the costs isn't run as a formula either" with scenarios {
@@ -523,35 +420,6 @@ test "--at puts each offer's costs in its legend" with scenarios {
   })
 }
 
-// The first years have a loss each, and the rest have none.
-fn quiet_after(losses: [Int], year_count: Int) -> Text {
-  var years = "year,loss\n"
-  for at in 0..year_count {
-    years.add("{at + 1},{losses.get(at).map(loss => "{loss}") else ""}\n")
-  }
-
-  years
-}
-
-test "a sentence doesn't give costs at a rarity that was rounded down" with scenarios {
-  expect_only_sentence(
-    quiet_after(List.filled(3, 1_000_000), 500),
-    offers_header + "Bare,,,,,\nCovered,All,500,0,,\n",
-    166,
-    "Just past 1 in 166, Covered becomes cheaper than Bare: $500 against $1,000,000.",
-  )
-}
-
-test "crossovers are counted even if their rarities are written alike" with scenarios {
-  expect_only_sentence(
-    quiet_after(List.filled(109, 3_000_000) + [1_000_000], 1100),
-    offers_header + "High,X,100,1000000,,\nLow,P,500,0,1000000,\n",
-    10,
-    "From 1 in 10, the lead changes 2 times. "
-      + "Just past 1 in 10, High becomes cheaper than Low: $1,000,100 against $2,000,500.",
-  )
-}
-
 test "a list of rarities in any other form is a wrong option" with scenarios {
   list = each("2,05", "2.5", "5,2,5", "1,2,3,4,5,6,7,8,9", "-5", "''", "99999999999999999999")
   message = "--at has to be one to eight different whole numbers, as in 10,100,250. Each is "
@@ -565,33 +433,18 @@ test "no cost is made up for a rarity that the years can't support" with scenari
   expect_refused(ten_years, low_and_high, message, exit_code: 2, options: "--at {list}")
 }
 
+test "a year without losses counts toward the rarest that can be chosen" with scenarios {
+  message = "--at asks for 1 in 4, but 3 years can show nothing rarer than 1 in 3"
+  expect_refused(three_years, one_layer, message, exit_code: 2, options: "--at 2,4")
+}
+
 test "the help shows --at" with scenarios {
   with_tool(() => {
     expect run_command("--help").stdout.contains("--at 10,100,250")
   })
 }
 
-test "files that can't be used" with scenarios {
-  with_tool(() => {
-    expect run_command("gone offers") == refusal(2, "gone: no such file or folder")
-    expect run_command("years offers -o {each("years", "./offers")}")
-      == refusal(2, "--out is one of the inputs")
-    expect run_command("years offers -o gone/out").exit_code == 3
-    expect run_command("years").exit_code == 2
-  })
-}
-
-test "whatever fails, the saved file is whole or isn't there" with scenarios {
-  with_tool(() => check_all_or_nothing("years offers -o out"))
-}
-
-test "a reader that goes away ends the tool with 141" with scenarios {
-  with_tool(() => {
-    process = start_command("years offers")
-    process.close_output()
-    expect process.wait_for_exit(1m) == 141
-  })
-}
+// Tables that are read, with or without a warning
 
 test "a spreadsheet's export is read, however its names are spelled" with scenarios {
   years = "\u{feff}Cause, Loss ,Year,\r\n\"fire, small\",300,Storm B,\r\n,,,\r\n"
@@ -623,39 +476,145 @@ test "a spreadsheet's export is read, however its names are spelled" with scenar
   expect_ledger(years, offers, ledger)
 }
 
-test "the largest losses and premiums give costs to the cent" with scenarios {
-  years = "year,loss\n1,999999999999999.99\n2,0.01\n1,0.01\n"
-  offers = offers_header + "Dear,P,1000000000000000,999999999999999.98,,\n=1+1,,,,,\n"
-  rows = """
-    1,Dear,1000000000000000.01
-    "1","'=1+1","0.01"
-    2,Dear,1999999999999999.99
-    "2","'=1+1","1000000000000000.00"
+test "other columns, other totals, other zeros and mixed years are still read" with scenarios {
+  years = """
+    year,loss,exchange_rate,total_paid
+    1,0,1.1,0
+    Storm,900,1.2,900
+    2,200,1.1,200
+    Storm,300,1.2,300
     """
-  expect_costs(years, offers, "2,1", rows)
+  ledger = """
+    year,one_in,losses,offer,cost_with_premiums,payer,part,pays
+    1,1.00,0.00,Total Cover,0.00,client,deductibles,0.00
+    1,1.00,0.00,Total Cover,0.00,client,cap spent,0.00
+    1,1.00,0.00,Total Cover,0.00,client,uninsured,0.00
+    1,1.00,0.00,Total Cover,0.00,insurer,Total,0.00
+    2,1.50,200.00,Total Cover,0.00,client,deductibles,0.00
+    2,1.50,200.00,Total Cover,0.00,client,cap spent,0.00
+    2,1.50,200.00,Total Cover,0.00,client,uninsured,0.00
+    2,1.50,200.00,Total Cover,0.00,insurer,Total,200.00
+    Storm,3.00,1200.00,Total Cover,500.00,client,deductibles,0.00
+    Storm,3.00,1200.00,Total Cover,500.00,client,cap spent,100.00
+    Storm,3.00,1200.00,Total Cover,500.00,client,uninsured,400.00
+    Storm,3.00,1200.00,Total Cover,500.00,insurer,Total,700.00
+
+    """
+  expect_ledger(years, offers_header + "Total Cover,Total,0,0,500,700\n", ledger)
 }
 
-const three_years = "year,loss\n1,200\n2,\n3,900\n"
-
-test "a year without losses counts toward the rarest that can be chosen" with scenarios {
-  message = "--at asks for 1 in 4, but 3 years can show nothing rarer than 1 in 3"
-  expect_refused(three_years, one_layer, message, exit_code: 2, options: "--at 2,4")
+test "simulations whose years have their own names are read" with scenarios {
+  years = """
+    sim,year,loss,event_id,run_date
+    1,1-1,200,7,May
+    01,1-1,60,8,June
+    ,1-1,,,
+    1,1-2,,,
+    2,2-1,+1250.50,9,June
+    """
+  expect_costs(years, one_layer, "1,2,3", "1,A,10.00\n2,A,170.00\n3,A,260.50")
 }
 
-test "layers that overlap by a cent are refused" with scenarios {
+test "skipped years get a warning, and don't stretch the axis" with scenarios {
+  with_tool(() => {
+    write_file("gaps", "year,loss\n1,5\n100,7\n")
+    run = run_command("gaps offers")
+    expect run.exit_code == 0
+    expect run.stderr.starts_with("whopays: warning: year 2 isn't listed, so it isn't counted.")
+    expect run.stdout.contains(">1 in 2</text>") and not run.stdout.contains("1 in 100")
+  })
+}
+
+test "neither a named year nor an exponent silences the warning" with scenarios {
+  years = "year,loss\n99998,20\n1e+05,70\nStress,1500\n100000,90\n100001,\n"
+  with_tables(years, one_layer, () => {
+    expect run_command("years offers --at 1,2,4 --csv") == CommandResult {
+      stdout: "one_in,offer,cost_with_premiums\n1,A,10.00\n2,A,170.00\n4,A,510.00\n",
+      stderr: "whopays: warning: year 99999 isn't listed, so it isn't counted. "
+        + "A year without losses needs a row with an empty loss.\n",
+    }
+  })
+}
+
+// Tables that are refused
+
+test "a table with a mistake is named, and the last output is left alone" with scenarios {
+  with_tool(() => {
+    write_file("out", "earlier")
+    write_file("bad", "year,loss\n,1\n")
+    expect run_command("bad offers -o out") == refusal(1, "bad: line 2: the year has no name")
+    expect run_command("years bad -o out")
+      == refusal(1, "bad: the first line has to name the column 'offer'")
+    expect read_file("out") == "earlier"
+  })
+}
+
+test "a row of totals isn't drawn as a year" with scenarios {
+  advice = "looks like a row of totals. Remove the row, or rename it if it's a real year"
   expect_refused(
-    three_years,
-    offers_header + "A,Excess,5,1099.99,5000,\nA,Primary,10,100,1000,\n",
-    "offers: in the offer 'A', 'Excess' overlaps 'Primary'. A layer's deductible has to be at "
-      + "least the deductible plus the limit of the one below",
+    "year,loss\n1,200\n2,\n3,900\nTotal,1100\n",
+    one_layer,
+    "years: line 5: 'Total' {advice}",
+  )
+  expect_refused(
+    "year,loss\n2021/22,100\n2021/22,50\n2021/22 SUBTOTAL,150\n2022/23,300\n",
+    one_layer,
+    "years: line 4: '2021/22 SUBTOTAL' {advice}",
   )
 }
 
-test "an offer isn't drawn without a term that can't be applied" with scenarios {
+test "years with probabilities aren't drawn as equally likely" with scenarios {
+  advice =
+    "looks like a weight, but the years must be equally likely. If they are, remove the column"
   expect_refused(
-    three_years,
-    header_with("share") + "A,P,10,100,1000,,50\n",
-    "offers: the column 'share' isn't a term that can be applied",
+    "year,loss,probability\n1,200,0.9\n2,5000,0.1\n",
+    one_layer,
+    "years: the column 'probability' {advice}",
+  )
+  expect_refused(
+    "Return Period,year,loss\n2,1,200\n2,2,5000\n",
+    one_layer,
+    "years: the column 'return_period' {advice}",
+  )
+}
+
+test "years that restart in each simulation aren't added together" with scenarios {
+  expect_refused(
+    "Trial ID,year,loss\n1,1,200\n1,2,\n2,01,900\n2,2,50\n",
+    one_layer,
+    "years: line 4: year '01' has '2' in the column 'trial_id', but had '1' before. "
+      + "Give each simulation's years their own names",
+  )
+}
+
+test "a plus sign doesn't let a thousands mark through" with scenarios {
+  expect_refused(
+    "year,loss\n1,+12.500\n2,\n",
+    one_layer,
+    "years: line 2: the loss '+12.500' could mean 12500 or 12.50, so write one of those",
+  )
+
+  advice = "looks like one amount in two columns. Write amounts without commas"
+  expect_refused("year,loss,note\n1,+12,000\n", one_layer, "years: line 2: '+12,000' {advice}")
+  expect_refused(
+    "year,loss\n1,200\n2,\n",
+    offers_header + "A,P,+12,000,100,1000\n",
+    "offers: line 2: '+12,000' {advice}",
+  )
+}
+
+test "a 0 that meant unlimited isn't drawn as a layer that pays nothing" with scenarios {
+  years = "year,loss\n1,200\n2,5000\n"
+  advice = "would make the layer pay nothing. Leave the cell empty for unlimited"
+  expect_refused(
+    years,
+    offers_header + "A,P,10,100,1000,0\n",
+    "offers: line 2: the yearly_cap '0' {advice}",
+  )
+  expect_refused(
+    years,
+    one_layer + "A,X,5,1100,0.00,\n",
+    "offers: line 3: the limit '0.00' {advice}",
   )
 }
 
@@ -669,6 +628,14 @@ test "a limit of 000 is refused both as thousands and as a zero" with scenarios 
   )
 }
 
+test "an answer under drops_down that isn't yes or no is refused" with scenarios {
+  expect_refused(
+    "year,loss\n1,200\n2,\n",
+    header_with("drops_down") + "A,Primary,10,100,900,900,\nA,Excess,5,1000,5000,,maybe\n",
+    "offers: line 3: 'maybe' under drops_down has to be yes or no",
+  )
+}
+
 test "a 000 under drops_down is refused under that name, and not as thousands" with scenarios {
   expect_refused(
     three_years,
@@ -677,9 +644,58 @@ test "a 000 under drops_down is refused under that name, and not as thousands" w
   )
 }
 
+test "an offer isn't drawn without a term that can't be applied" with scenarios {
+  expect_refused(
+    three_years,
+    header_with("share") + "A,P,10,100,1000,,50\n",
+    "offers: the column 'share' isn't a term that can be applied",
+  )
+}
+
+test "layers that overlap by a cent are refused" with scenarios {
+  expect_refused(
+    three_years,
+    offers_header + "A,Excess,5,1099.99,5000,\nA,Primary,10,100,1000,\n",
+    "offers: in the offer 'A', 'Excess' overlaps 'Primary'. A layer's deductible has to be at "
+      + "least the deductible plus the limit of the one below",
+  )
+}
+
+test "a deductible cap above the lowest layer is refused" with scenarios {
+  expect_refused(
+    "year,loss\n1,200\n2,\n",
+    header_with("deductible_cap") + "A,Excess,5,1000,5000,,300\nA,Primary,10,100,900,,\n",
+    "offers: in the offer 'A', 'Excess' has a deductible_cap, which only the lowest layer, 'Primary', may have",
+  )
+}
+
+// Files and output
+
+test "files that can't be used" with scenarios {
+  with_tool(() => {
+    expect run_command("gone offers") == refusal(2, "gone: no such file or folder")
+    expect run_command("years offers -o {each("years", "./offers")}")
+      == refusal(2, "--out is one of the inputs")
+    expect run_command("years offers -o gone/out").exit_code == 3
+    expect run_command("years").exit_code == 2
+  })
+}
+
 test "the ledger isn't saved over an input" with scenarios {
   with_tables(three_years, one_layer, () => {
     expect run_command("years offers --csv -o ./offers") == refusal(2, "--out is one of the inputs")
     expect read_file("offers") == one_layer
+  })
+}
+
+test "whatever fails, the saved file is whole or isn't there" with scenarios {
+  with_tool(() => check_all_or_nothing("years offers -o out"))
+}
+
+test "a reader that goes away ends the tool with 141" with scenarios {
+  with_tool(() => {
+    process = start_command("years offers")
+    process.close_output()
+    expect process.wait_for_exit(1m) == 141
   })
 }
