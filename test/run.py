@@ -1,5 +1,10 @@
 #!/usr/bin/env python3
-"""Runs the built program, $PROGRAM, on random tables, and checks it against a model of its own."""
+"""Runs the built program, $PROGRAM, on random tables, and checks it against two models of its own.
+
+Each gives what every part of the ledger pays in a year. `shares_from_sums` is for plain offers, and
+checks the program by another route than its own. `shares_by_steps` is for offers with terms that
+change as the year goes on, where the order of the losses can matter.
+"""
 import csv
 import io
 import math
@@ -49,8 +54,9 @@ def write_tables(year_count):
     with open("offers.csv", "w") as file:
         file.write(",".join(["offer", "layer", *TERMS, "drops_down"]) + "\n")
         for offer, layers in OFFERS.items():
-            for name, *terms, drops_down in layers or [Layer("")]:
-                file.write(",".join([offer, name, *map(dollars, terms), drops_down or ""]) + "\n")
+            for layer in layers or [Layer("")]:
+                terms = [dollars(getattr(layer, term)) for term in TERMS]
+                file.write(",".join([offer, layer.name, *terms, layer.drops_down or ""]) + "\n")
     return years
 
 
@@ -59,27 +65,29 @@ def run(*options):
     return subprocess.run(command, check=True, stdout=subprocess.PIPE, text=True).stdout
 
 
-def payout(layer, losses):
-    _, _, deductible, limit, cap, *_ = layer
-    excesses = [loss - deductible for loss in losses if loss > deductible]
-    total = sum(excess if limit is None else min(excess, limit) for excess in excesses)
-    return total if cap is None else min(total, cap)
+def is_plain(layers):
+    """Whether no layer drops down, or has a deductible cap or a yearly deductible."""
+    return not any(layer.drops_down == "yes" or layer.deductible_cap or layer.yearly_deductible for layer in layers)
 
 
-def kept(layers, losses):
-    """What the client keeps, by the ledger's name for each part. The layers run from the lowest up."""
+def shares_from_sums(layers, losses):
+    """Adds up each layer's slices for the year, and then caps the sum. That's only right for a plain offer."""
+    assert is_plain(layers)
     parts = {"deductibles": 0, "cap spent": 0}
     reach = 0
-    for name, premium, deductible, limit, cap, *_ in layers:
-        parts["deductibles"] += sum(min(loss, deductible) - min(loss, reach) for loss in losses)
-        uncapped = payout((name, premium, deductible, limit, None), losses)
-        parts["cap spent"] += 0 if cap is None else max(uncapped - cap, 0)
-        reach = math.inf if limit is None else deductible + limit
-    return parts | {"uninsured": sum(loss - reach for loss in losses if loss > reach)}
+    for layer in layers:
+        limit = layer.limit or math.inf
+        slices = sum(min(loss - layer.deductible, limit) for loss in losses if loss > layer.deductible)
+        parts[layer.name] = min(slices, layer.yearly_cap or math.inf)
+        parts["cap spent"] += slices - parts[layer.name]
+        parts["deductibles"] += sum(min(loss, layer.deductible) - min(loss, reach) for loss in losses)
+        reach = layer.deductible + limit
+    parts["uninsured"] = sum(loss - reach for loss in losses if loss > reach)
+    return parts
 
 
-def replay(layers, losses):
-    """What each part pays, by README.md's five steps for each loss at each layer."""
+def shares_by_steps(layers, losses):
+    """Follows README.md's five steps for each loss at each layer. There has to be a layer."""
     parts = Counter()
     deductible_left = layers[0].deductible_cap or math.inf
     yearly_left = {layer.name: layer.yearly_deductible or 0 for layer in layers}
@@ -113,10 +121,9 @@ def replay(layers, losses):
 
 
 def shares(layers, losses):
-    """What each part pays. Without terms that change, a year's sums are enough to say."""
-    if any(layer.drops_down or layer.deductible_cap or layer.yearly_deductible for layer in layers):
-        return replay(layers, losses)
-    return kept(layers, losses) | {layer.name: payout(layer, losses) for layer in layers}
+    """What each part pays, by the model that's meant for this offer."""
+    model = shares_from_sums if is_plain(layers) else shares_by_steps
+    return model(layers, losses)
 
 
 def cost(layers, losses):
