@@ -35,23 +35,24 @@ pub data Shares { kept: Kept, paid: List<Money> }
 // What the client has paid so far this year toward a layer's deductible cap and yearly deductible.
 data Borne { deductible: Money = 0, yearly_deductible: Money = 0 }
 
-// Takes a loss through this layer by README.md's five steps, and returns what the client pays here
-// as deductibles. The loss is divided from the bottom up. `divided` is how far that has gone, and
-// `shortfall` is what the layers so far couldn't pay. `paid` and `borne` are for this year so far.
-fn Layer.meet_loss(
+// Takes a loss through this layer by README.md's five steps. The loss is divided from the bottom
+// up. `divided` is how far that has gone, and `shortfall` is what the layers so far couldn't pay.
+// `shares` and `borne` are the year's so far, and `at` is this layer's place in them. Passing just
+// its own entries made the loop over the layers slower.
+inline fn Layer.meet_loss(
   self,
+  at: Int,
   loss: Amount,
   edit divided: Money,
   edit shortfall: Money,
-  edit paid: Money,
-  edit borne: Borne,
-) -> Money {
+  edit shares: Shares,
+  edit borne: [Borne],
+) {
   // 1. Its own slice comes to it, and the client pays any gap below that.
   bottom = min(loss, @deductible)
   top = if @limit is some(limit) { min(loss, @deductible + limit) } else { loss }
   var due = top - bottom
   var deductibles = bottom - divided
-  divided = top
 
   // 2. If it drops down, it takes as much of the shortfall as fits in its limit.
   if @drops_down {
@@ -62,25 +63,25 @@ fn Layer.meet_loss(
 
   // 3. Past the deductible cap, the deductible comes to it too. Only the lowest layer has one.
   if @deductible_cap is some(cap) {
-    deductibles = within(cap, borne.deductible, bottom)
-    borne.deductible += deductibles
+    deductibles = within(cap, borne[at].deductible, bottom)
+    borne[at].deductible += deductibles
     due += bottom - deductibles
   }
 
   // 4. The client pays whatever remains of the yearly deductible.
   if @yearly_deductible > 0 {
-    owed = within(@yearly_deductible, borne.yearly_deductible, due)
-    borne.yearly_deductible += owed
+    owed = within(@yearly_deductible, borne[at].yearly_deductible, due)
+    borne[at].yearly_deductible += owed
     deductibles += owed
     due -= owed
   }
 
   // 5. It pays the rest, up to its yearly cap. What it can't pay joins the shortfall.
-  payment = within(@yearly_cap, paid, due)
-  paid += payment
+  payment = within(@yearly_cap, shares.paid[at], due)
+  shares.kept.deductibles += deductibles
   shortfall += due - payment
-
-  deductibles
+  shares.paid[at] += payment
+  divided = top
 }
 
 // As much of an amount as fits under a ceiling, some of which has been used. None is unlimited.
@@ -149,13 +150,7 @@ fn Offer.split_loss(self, loss: Amount, edit shares: Shares, edit borne: [Borne]
       }
     }
 
-    shares.kept.deductibles += layer.meet_loss(
-      loss,
-      edit divided,
-      edit shortfall,
-      edit shares.paid[at],
-      edit borne[at],
-    )
+    layer.meet_loss(at, loss, edit divided, edit shortfall, edit shares, edit borne)
   }
 
   shares.kept.cap_spent += shortfall

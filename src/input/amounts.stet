@@ -11,11 +11,13 @@ pub fn read_optional(table: Table, column: Str) -> Amount? {
   if cell.is_empty() { return none }
 
   numeral = Numeral(cell)
-  refuse_thousands_comma(table, column, numeral)
+  could_be_thousands = numeral.could_be_thousands()
+  if could_be_thousands and numeral.places is none { refuse_thousands_comma(table, column) }
+
   amount = parse(cell) else fail table.mistake(
     "the {column} '{cell}' isn't an amount such as 1250.50, from 0 to 10^15"
   )
-  refuse_thousands_point(table, column, numeral, amount)
+  if could_be_thousands { refuse_thousands_point(table, column, numeral, amount) }
   amount
 }
 
@@ -68,9 +70,7 @@ fn looks_like_group(cell: Str, column: Str) -> Bool {
 
 // A row that has a comma in an amount, and leaves off an empty last cell, has the right number of
 // cells. So only the next cell can give it away, and 12,500 passes as two real values.
-fn refuse_thousands_comma(table: Table, column: Str, numeral: Numeral) {
-  if numeral.places is not none or not numeral.could_be_thousands() { return }
-
+fn refuse_thousands_comma(table: Table, column: Str) {
   (next_column, next) = table.cell_after(column) else return
   if not looks_like_group(next, next_column) { return }
 
@@ -85,7 +85,7 @@ fn refuse_thousands_comma(table: Table, column: Str, numeral: Numeral) {
 
 // Much of the world marks thousands with a point.
 fn refuse_thousands_point(table: Table, column: Str, numeral: Numeral, amount: Amount) {
-  if numeral.places is some(group) and numeral.could_be_thousands() and is_three_digits(group) {
+  if numeral.places is some(group) and is_three_digits(group) {
     fail table.mistake(
       "the {column} '{table.cell(column)}' could mean {numeral.whole}{group} or {amount.text()}, "
         + "so write one of those"
